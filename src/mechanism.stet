@@ -279,3 +279,22 @@ pub fn slide(page: Page, offsets: [Offset], fixings: [Fixing], driver: Size, ste
   if find_block(page, offsets, moved) is some(cause) { fail Jam { steps, cause } }
   Motion { steps, offsets: moved }
 }
+
+// Whether the pieces may rest at these offsets.
+pub fn is_laid_out(page: Page, offsets: [Offset]) -> Bool {
+  require offsets.size == page.pieces.size
+  claim if result { is_clear(page, offsets) }
+
+  for i, piece in page.pieces {
+    if not (piece.min_offset <= offsets[i] <= piece.max_offset) { return false }
+    if find_obstacle(page, piece, offsets[i]) is not none { return false }
+
+    still = Travel { from: offsets[i], to: offsets[i] }
+    for j, other in page.pieces {
+      other_still = Travel { from: offsets[j], to: offsets[j] }
+      if j != i and find_crash(piece, still, other, other_still) is not none { return false }
+    }
+  }
+
+  true
+}

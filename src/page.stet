@@ -17,11 +17,11 @@ pub table Side | other: Side {
   back         | :front
 }
 
-pub table Direction | axis: Axis  | step: Step {
-  up                | :vertical   | -1
-  down              | :vertical   | 1
-  left              | :horizontal | -1
-  right             | :horizontal | 1
+pub table Direction | axis: Axis  | step: Step | opposite: Direction {
+  up                | :vertical   | -1         | :down
+  down              | :vertical   | 1          | :up
+  left              | :horizontal | -1         | :right
+  right             | :horizontal | 1          | :left
 }
 
 // A cell on one side of the page, or beyond its edge. The back isn't mirrored, so the same x and y
@@ -104,4 +104,20 @@ pub data Page {
 pub fn Page.terrain_at(self, spot: Spot) -> Terrain {
   if not (0 <= spot.x < width and 0 <= spot.y < height) { return :edge }
   @terrain[(Int(spot.side) * height + spot.y) * width + spot.x]
+}
+
+// A part of the piece at this position in the page's list.
+pub data Cover { piece: Size, kind: PartKind }
+
+// Returns what lies on this spot while the pieces are at these offsets.
+pub fn Page.cover_at(self, offsets: [Offset], spot: Spot) -> Cover? {
+  require offsets.size == @pieces.size
+
+  for at, piece in @pieces {
+    for part in piece.parts {
+      if piece.spot_of(part, offsets[at]) == spot { return Cover { piece: at, kind: part.kind } }
+    }
+  }
+
+  none
 }

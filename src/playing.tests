@@ -1,0 +1,26 @@
+// Helpers for the tests of several modules.
+import ./board { Action, Board }
+import ./book
+
+// The letters are the game's own keys.
+table action_of(letter: Char) -> Action {
+  'w'  => :walk(:up)
+  'a'  => :walk(:left)
+  's'  => :walk(:down)
+  'd'  => :walk(:right)
+  'W'  => :pull(:up)
+  'A'  => :pull(:left)
+  'S'  => :pull(:down)
+  'D'  => :pull(:right)
+  else => panic("no such action")
+}
+
+// Returns the page with this number after these actions, none of which may be refused.
+pub fn played(page_number: Size, letters: Str) -> Board {
+  var board = Board.new(book.pages[page_number - 1])
+  for letter in letters.chars {
+    _ = board.act(action_of(letter)) catch e { panic("{letter} of {letters} was refused: {e}") }
+  }
+
+  board
+}
