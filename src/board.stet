@@ -68,6 +68,14 @@ pub fn Board.is_finished(self) -> Bool { @pose.worm == @page.goal }
 
 pub fn Board.cover_at(self, spot: Spot) -> Cover? { @page.cover_at(@pose.offsets, spot) }
 
+// Returns where this joint is now. A flap travels with its piece.
+pub fn Board.joint_spot(self, index: Size) -> Spot {
+  joint = @page.joints[index]
+  spot = Spot { side: :back, x: joint.x, y: joint.y }
+  if joint.link.reverses { return spot }
+  spot.moved(@page.pieces[joint.link.first].axis, @pose.offsets[joint.link.first])
+}
+
 // Returns the piece whose tab is next to the worm in this direction.
 pub fn Board.tab_toward(self, direction: Direction) -> Size? {
   cover = try @cover_at(@pose.worm.toward(direction))

@@ -1,0 +1,72 @@
+// Draws one side of a page.
+import ./board { Board }
+import ./page { Direction, Part, Piece, Side, Spot, height, width }
+import ./sheet { Sheet, Sprite }
+import ./sprites
+
+// The size of one cell on the screen.
+pub const cell_columns = 3
+pub const cell_rows = 2
+
+pub const side_columns = width * cell_columns
+pub const side_rows = height * cell_rows
+
+type Painter { side: Side, sheet: Sheet }
+
+// Draws nothing if the spot is on the other side.
+fn Painter.stamp(edit self, spot: Spot, sprite: Sprite) {
+  if spot.side == @side {
+    @sheet.stamp(spot.x * cell_columns, spot.y * cell_rows, sprite)
+  }
+}
+
+fn Painter.draw_terrain(edit self, board: Board) {
+  for y in 0..height {
+    for x in 0..width {
+      spot = Spot { side: @side, x, y }
+      kind = board.page.terrain_at(spot)
+      @stamp(spot, sprites.terrain(kind, @side, board.page.setting, (x + y) % 2 == 1))
+    }
+  }
+
+  @stamp(board.page.goal, sprites.page_corner)
+}
+
+fn Painter.draw_slot(edit self, board: Board, piece: Piece) {
+  for part in piece.parts {
+    if part.kind is :flap { continue }
+    for offset in piece.min_offset..=piece.max_offset {
+      spot = piece.spot_of(part, offset)
+      if board.page.terrain_at(spot) is :paper | :gap { @stamp(spot, sprites.slot(piece)) }
+    }
+  }
+}
+
+fn Painter.draw_piece(edit self, board: Board, index: Size) {
+  piece = board.page.pieces[index]
+  for part in piece.parts {
+    is_top = not piece.parts.any(other => other == Part { ..part, y: other.y } and other.y < part.y)
+    sprite = sprites.part(part.kind, piece.axis, piece.color, is_top)
+    @stamp(piece.spot_of(part, board.pose.offsets[index]), sprite)
+  }
+}
+
+fn Painter.draw_worm(edit self, worm: Spot, facing: Direction) {
+  @stamp(worm, sprites.worm_head)
+  @stamp(worm, sprites.worm_body(facing))
+  @stamp(Spot { ..worm, side: worm.side.other }, sprites.worm_shadow)
+}
+
+pub fn draw_side(board: Board, side: Side, facing: Direction) -> Sheet {
+  var painter = Painter { side, sheet: Sheet.new(side_columns, side_rows) }
+  painter.draw_terrain(board)
+  for piece in board.page.pieces { painter.draw_slot(board, piece) }
+  for index in 0..board.page.pieces.size { painter.draw_piece(board, index) }
+  for index, joint in board.page.joints {
+    sprite = sprites.joint(joint.link.reverses, board.pose.fixings[index])
+    painter.stamp(board.joint_spot(index), sprite)
+  }
+
+  painter.draw_worm(board.pose.worm, facing)
+  painter.sheet
+}
