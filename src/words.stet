@@ -1,0 +1,107 @@
+// Everything that the game says about a page.
+import ./board { Action, Board, Deed, Refusal }
+import ./game { Game }
+import ./linkage { Step }
+import ./mechanism { Cause }
+import ./page { Axis, Page, Side, Spot }
+
+// Names a piece by what it is on this side, as in "the blue bridge".
+fn name(page: Page, piece: Size, side: Side = :front) -> Text {
+  noun = if side is :front { page.pieces[piece].scenery.name } else { "strip" }
+  "the {page.pieces[piece].color} {noun}"
+}
+
+fn capitalized(text: Str) -> Text { text[..1].upper_ascii() + text[1..] }
+
+table way(axis: Axis, step: Step) -> Str {
+  :vertical   | -1 => "up"
+  :vertical   | _  => "down"
+  :horizontal | -1 => "left"
+  :horizontal | _  => "right"
+}
+
+fn describe_steps(page: Page, driver: Size, steps: [Step]) -> Text {
+  var text = "{name(page, driver)} slides {way(page.pieces[driver].axis, steps[driver])}"
+  for at, piece in page.pieces {
+    if at != driver and steps[at] != 0 {
+      text.add(", {name(page, at)} {way(piece.axis, steps[at])}")
+    }
+  }
+
+  "{capitalized(text)}."
+}
+
+fn describe_deed(page: Page, deed: Deed) -> Text {
+  match deed {
+    :walked => page.story
+    :slid(driver, steps) => describe_steps(page, driver, steps)
+  }
+}
+
+fn name_obstacle(board: Board, spot: Spot) -> Text {
+  if board.cover_at(spot) is some(cover) and not cover.kind.has_footing {
+    return name(board.page, cover.piece)
+  }
+
+  match board.page.terrain_at(spot) {
+    :wall => if board.page.setting is :meadow { "a tree" } else { "a wall" }
+    :firm_pivot | :loose_pivot => "a pivot"
+    :edge => "the edge of the page"
+    :gap if spot.side is :front and board.page.setting is not :sky => "the water"
+    :gap => "a long drop"
+    :paper | :hole => panic("paper is no obstacle")
+  }
+}
+
+fn describe_cause(board: Board, cause: Cause) -> Text {
+  page = board.page
+  match cause {
+    :pulled_both_ways(joint) => {
+      piece = name(page, page.joints[joint].link.second)
+      "{piece} is pulled both ways at once. Its joints make a loop that fights itself"
+    }
+    :end_of_slot(piece) => "{name(page, piece)} is at the end of its slot"
+    :hits_page(piece, spot) => {
+      obstacle = name_obstacle(board, spot)
+      "{name(page, piece, spot.side)} would run into {obstacle}, on the {spot.side}"
+    }
+    :hits_piece(piece, other, spot) => {
+      obstacle = name(page, other, spot.side)
+      "{name(page, piece, spot.side)} would run into {obstacle}, on the {spot.side}"
+    }
+  }
+}
+
+fn describe_refusal(board: Board, refusal: Refusal) -> Text {
+  match refusal {
+    :no_way(spot) => "You stop at {name_obstacle(board, spot)}."
+    :no_tab => "There's no tab to pull from here. Stand at one end of it, and back away."
+    :across_slot(piece) => {
+      ways = if board.page.pieces[piece].axis is :vertical {
+        "up and down"
+      } else {
+        "left and right"
+      }
+
+      "The {board.page.pieces[piece].color} tab only slides {ways}."
+    }
+    :jammed(_, jam) => "Nothing moves: {describe_cause(board, jam.cause)}."
+    :no_footing(_, _) => "Nothing moves: you'd have nowhere to stand."
+  }
+}
+
+pub fn news(game: Game) -> Text {
+  match game.news {
+    :story => game.board.page.story
+    :did(deed) => describe_deed(game.board.page, deed)
+    :refused(refusal) => describe_refusal(game.board, refusal)
+  }
+}
+
+// Says what an action would do from where the worm is, as in "pull the tab left".
+pub fn describe_action(action: Action) -> Text {
+  match action {
+    :walk(direction) => "push the tab {direction}"
+    :pull(direction) => "pull the tab {direction}"
+  }
+}
