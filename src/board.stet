@@ -9,12 +9,15 @@ pub data Pose { offsets: List<Offset>, fixings: List<Fixing>, worm: Spot }
 pub type Action =
   | walk(Direction)  // Walking into a tab pushes it.
   | pull(Direction)  // Steps this way, and drags the tab that's on the opposite side.
+  | crawl
 
-pub type Deed = walked | slid(driver: Size, steps: List<Step>)
+pub type Deed = walked | crawled | slid(driver: Size, steps: List<Step>)
 
 pub type Refusal =
   | no_way(Spot)
   | no_tab
+  | no_hole
+  | hole_covered(piece: Size, spot: Spot)
   | across_slot(piece: Size)
   | jammed(driver: Size, jam: Jam)
   // The pieces could move by these steps, but the worm would have nowhere to stand.
@@ -107,6 +110,7 @@ pub fn Board.act(edit self, action: Action) -> Deed {
     :walk(direction) if @tab_toward(direction) is some(driver) => @drive(driver, direction)
     :walk(direction) => @walk(direction)
     :pull(direction) => @drive(@tab_toward(direction.opposite) else fail Refusal.no_tab, direction)
+    :crawl => @crawl()
   }
 }
 
@@ -115,6 +119,17 @@ fn Board.walk(edit self, direction: Direction) -> Deed {
   if not can_stand(@page, @pose.offsets, target) { fail Refusal.no_way(target) }
   @pose.worm = target
   :walked
+}
+
+fn Board.crawl(edit self) -> Deed {
+  target = Spot { ..@pose.worm, side: @pose.worm.side.other }
+  for spot in [@pose.worm, target] {
+    if @page.terrain_at(spot) is not :hole { fail Refusal.no_hole }
+    if @cover_at(spot) is some(cover) { fail Refusal.hole_covered(cover.piece, spot) }
+  }
+
+  @pose.worm = target
+  :crawled
 }
 
 // Moves a tab and the worm one step together. A worm that stands on the tab's own piece is carried

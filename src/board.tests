@@ -1,3 +1,5 @@
+import ./book
+import ./page { Part, Side }
 import ./playing { played }
 
 fn front(x: Int, y: Int) -> Spot { Spot { side: :front, x, y } }
@@ -43,4 +45,32 @@ test "a jam leaves everything where it was" {
 test "the bridge carries the worm to the goal once it's in line" {
   expect not played(1, to_tab).is_finished()
   expect played(1, "{to_tab}sssdwwddddddssdd").is_finished()
+}
+
+test "a hole leads to the same place on the other side, and back" {
+  expect played(2, "dwwo").pose.worm == Spot { side: :back, x: 1, y: 2 }
+  expect played(2, "dwwoo").pose.worm == front(1, 2)
+  var board = played(2, "dw")
+  expect board.act(:crawl) fails :no_hole
+}
+
+test "a tab on the back moves a tower on the front" {
+  var board = played(2, "ddddddd")
+  expect board.act(:walk(:right)) fails :no_way(_)
+  expect played(2, "dwwossssssdddddwwSSaaaaawwwwwwossddddddddddd").is_finished()
+}
+
+test "a strip carries the worm that pushes its tab, and can take away the way back" {
+  var board = played(3, "ddsoddww")
+  expect board.pose.offsets == [-2, 2, 2] and board.pose.worm == Spot { side: :back, x: 4, y: 3 }
+  _ = board.act(:walk(:down))
+  expect board.act(:walk(each(:down, :left))) fails :no_way(_)
+}
+
+test "a strip that lies across a hole closes it from both sides" {
+  var covered = copy book.pages[1]
+  covered.pieces[0].parts.push(Part { kind: :strip, side: :back, x: 1, y: 2 })
+  covered.start = Spot { side: each(Side.all), x: 1, y: 2 }
+  var board = Board.new(covered)
+  expect board.act(:crawl) fails :hole_covered(0, Spot { side: :back, x: 1, y: 2 })
 }

@@ -1,8 +1,8 @@
 // The pages of the book, in order. sketch.stet says how to read a map.
 import ./page { Page }
-import ./sketch { Sketch, piece, pivot }
+import ./sketch { Sketch, flap, piece, pivot }
 
-pub const pages: List<Page> = [moat.to_page()]
+pub const pages: List<Page> = [moat, watchtower, sentries].map(each => each.to_page())
 
 const moat = Sketch {
   title: "The Moat",
@@ -20,4 +20,46 @@ const moat = Sketch {
     """,
   pieces: [piece(:tab, :vertical, 0, 3), piece(:bridge, :vertical, -3, 0)],
   joints: [pivot('a', 'b')],
+}
+
+const watchtower = Sketch {
+  title: "The Watchtower",
+  story: "A tower stands on the road, and its tab is behind the page. Crawl through the hole. A tab that you can't push, you can pull.",
+  setting: :castle,
+  map: """
+    ######~~~~~~~~~~~~~~~~#### ........~~~~~~~~~~~~......
+    ##....~~~~~~~~~~~~~~~~..## ........~~~~~a~~~~~~......
+    ..oo....~~~~~~~~~~~~~~.... ..oo....~~~~~a~~~~~~......
+    ........~~~~~~~~~b~~~~.... ........~~~~~a~~~b~~......
+    @@...............b......** ........~~~~~a~1~b~~......
+    ........~~~~~~~~~b~~~~.... ........~~~~~A~~~b~~......
+    ........~~~~~~~~~~~~~~.... ........~~~~..~~~b~~......
+    ##....~~~~~~~~~~~~~~~~..## ........~~~~..~~~~~~......
+    ######~~~~~~~~~~~~~~~~#### ..............~~~~~~......
+    """,
+  pieces: [piece(:strip, :vertical, 0, 2), piece(:tower, :vertical, -2, 0)],
+  joints: [pivot('a', 'b')],
+}
+
+const sentries = Sketch {
+  title: "The Two Sentries",
+  story: "When one sentry steps aside, the other steps in. Behind them, the strips are your only footpath, so mind how you'll get back.",
+  setting: :castle,
+  map: """
+    ####..~~~~~~~~~~~~~~~~#### ........~~~~~b~~~~~~......
+    ##....~~~~~~~~~~~c~~~~~~## ........~~~~~b~~~~~~......
+    ....oo~~~~~~~~~~~c~~~~#### ....oo..~~~~~b~2~c~~......
+    ......~~~a......~c~~~~..## ~~~~~~~~~a~~~b~~~c~~......
+    @@.......a..............** ~~~~~~~~~A~1~b~~~c~~......
+    ....oo~~~a....oo~~~~~~..## ....oo..~a~~~boo~c~~......
+    ......~~~~~~~~~~~~~~~~#### ........~a~~~b..~C~~......
+    ##....~~~~~~~~~~~~~~~~~~## ........~~~~~~..~~~~......
+    ####..~~~~~~~~~~~~~~~~#### ........~~~~~~..~~~~......
+    """,
+  pieces: [
+    piece(:tower, :vertical, -2, 0),
+    piece(:strip, :vertical, 0, 2),
+    piece(:tower, :vertical, 0, 2),
+  ],
+  joints: [pivot('a', 'b'), flap('b', 'c')],
 }

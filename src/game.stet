@@ -26,11 +26,12 @@ pub fn Game.act(edit self, action: Action) {
     return
   }
 
-  @news = if deed is :walked { :story } else { :did(deed) }
+  @news = if deed is :walked | :crawled { :story } else { :did(deed) }
 }
 
 // Returns the one thing that the worm would do here if it were just told to get on with it.
 pub fn Game.nearest_action(self) -> Action? {
+  if @board.page.terrain_at(@board.pose.worm) is :hole { return :crawl }
   direction = try Direction.all.first_where(direction => @can_pull(direction))
   :pull(direction)
 }
@@ -41,5 +42,10 @@ fn Game.can_pull(self, direction: Direction) -> Bool {
 }
 
 pub fn Game.do_nearest_action(edit self) {
+  if @board.is_finished() { return @turn_page() }
   if @nearest_action() is some(action) { @act(action) } else { @news = :refused(:no_tab) }
+}
+
+fn Game.turn_page(edit self) {
+  if PageNumber.of(@page_number + 1) is some(next) { self = Game.new(next) }
 }

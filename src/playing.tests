@@ -2,7 +2,7 @@
 import ./board { Action, Board }
 import ./book
 
-// The letters are the game's own keys.
+// Walks and pulls are the game's own keys, and o is for a hole.
 table action_of(letter: Char) -> Action {
   'w'  => :walk(:up)
   'a'  => :walk(:left)
@@ -12,6 +12,7 @@ table action_of(letter: Char) -> Action {
   'A'  => :pull(:left)
   'S'  => :pull(:down)
   'D'  => :pull(:right)
+  'o'  => :crawl
   else => panic("no such action")
 }
 

@@ -72,11 +72,8 @@ fn draw_page(edit frame: Frame, game: Game) {
 
   style = if game.news is :refused(_) { Style { color: :red, bold: true } } else { Style {} }
   put_wrapped(edit frame, 1, news_row, screen_columns - 2, words.news(game), style)
-  if game.nearest_action() is some(action) {
-    frame.put(1, news_row + 2, "Space: {words.describe_action(action)}", Style {
-      color: :green,
-      bold: true,
-    })
+  if words.prompt(game) is some(prompt) {
+    frame.put(1, news_row + 2, "Space: {prompt}", Style { color: :green, bold: true })
   }
 
   frame.put(1, news_row + 3, "arrows move/push  Shift+arrow pull  q quit", Style { dim: true })

@@ -49,3 +49,14 @@ test "a screen of any size can be drawn" (columns: u8, rows: u8) {
   text = render(edit session, edit game).text()
   expect text.contains("The Moat") == (columns >= 80 and rows >= 24)
 }
+
+test "Space crawls through a hole" {
+  expect screen_after(2, "dww").contains("Space: crawl through the hole")
+  expect screen_after(2, "dww ").contains("BACK: you are here")
+}
+
+test "Space turns the page from its corner" {
+  to_corner = "{to_tab}sssdwwddddddssdd"
+  expect screen_after(1, to_corner).contains("Space: turn the page")
+  expect screen_after(1, "{to_corner} ").contains("The Watchtower")
+}

@@ -33,7 +33,7 @@ fn describe_steps(page: Page, driver: Size, steps: [Step]) -> Text {
 
 fn describe_deed(page: Page, deed: Deed) -> Text {
   match deed {
-    :walked => page.story
+    :walked | :crawled => page.story
     :slid(driver, steps) => describe_steps(page, driver, steps)
   }
 }
@@ -76,6 +76,9 @@ fn describe_refusal(board: Board, refusal: Refusal) -> Text {
   match refusal {
     :no_way(spot) => "You stop at {name_obstacle(board, spot)}."
     :no_tab => "There's no tab to pull from here. Stand at one end of it, and back away."
+    :no_hole => "There's no hole here."
+    :hole_covered(piece, spot) =>
+      "The hole is closed: {name(board.page, piece, spot.side)} lies across it."
     :across_slot(piece) => {
       ways = if board.page.pieces[piece].axis is :vertical {
         "up and down"
@@ -99,9 +102,16 @@ pub fn news(game: Game) -> Text {
 }
 
 // Says what an action would do from where the worm is, as in "pull the tab left".
-pub fn describe_action(action: Action) -> Text {
+fn describe_action(action: Action) -> Text {
   match action {
     :walk(direction) => "push the tab {direction}"
     :pull(direction) => "pull the tab {direction}"
+    :crawl => "crawl through the hole"
   }
+}
+
+// Says what Space would do.
+pub fn prompt(game: Game) -> Text? {
+  if game.board.is_finished() { return "turn the page" }
+  describe_action(try game.nearest_action())
 }
