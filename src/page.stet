@@ -24,6 +24,13 @@ pub table Direction | axis: Axis  | step: Step | opposite: Direction {
   right             | :horizontal | 1          | :left
 }
 
+pub table Direction.along(axis: Axis, step: Step) -> Direction {
+  :vertical   | -1 => :up
+  :vertical   | _  => :down
+  :horizontal | -1 => :left
+  :horizontal | _  => :right
+}
+
 // A cell on one side of the page, or beyond its edge. The back isn't mirrored, so the same x and y
 // name both faces of one bit of paper.
 pub data Spot { side: Side, x: Int, y: Int }

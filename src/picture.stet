@@ -1,5 +1,6 @@
 // Draws one side of a page.
 import ./board { Board }
+import ./marks { Mark }
 import ./page { Direction, Part, Piece, Side, Spot, height, width }
 import ./sheet { Sheet, Sprite }
 import ./sprites
@@ -57,7 +58,16 @@ fn Painter.draw_worm(edit self, worm: Spot, facing: Direction) {
   @stamp(Spot { ..worm, side: worm.side.other }, sprites.worm_shadow)
 }
 
-pub fn draw_side(board: Board, side: Side, facing: Direction) -> Sheet {
+fn Painter.draw_marks(edit self, marks: [Mark]) {
+  for mark in marks {
+    @stamp(mark.spot, match mark.kind {
+      :arrow(direction) => sprites.arrow(direction)
+      :cross => sprites.cross
+    })
+  }
+}
+
+pub fn draw_side(board: Board, side: Side, facing: Direction, marks: [Mark]) -> Sheet {
   var painter = Painter { side, sheet: Sheet.new(side_columns, side_rows) }
   painter.draw_terrain(board)
   for piece in board.page.pieces { painter.draw_slot(board, piece) }
@@ -67,6 +77,7 @@ pub fn draw_side(board: Board, side: Side, facing: Direction) -> Sheet {
     painter.stamp(board.joint_spot(index), sprite)
   }
 
+  painter.draw_marks(marks)
   painter.draw_worm(board.pose.worm, facing)
   painter.sheet
 }

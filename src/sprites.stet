@@ -104,3 +104,12 @@ pub table worm_body(facing: Direction) -> Sprite {
 
 // The worm's spectacles, showing through from the other side.
 pub const worm_shadow = Sprite { top: "° °", bottom: "", ink: worm_green }
+
+pub table arrow(direction: Direction) -> Sprite {
+  :up    => Sprite { top: "↑↑↑", bottom: "", ink: black }
+  :down  => Sprite { top: "", bottom: "↓↓↓", ink: black }
+  :left  => Sprite { top: "←", bottom: "←", ink: black }
+  :right => Sprite { top: "  →", bottom: "  →", ink: black }
+}
+
+pub const cross = Sprite { top: "▀▄▀", bottom: "▄▀▄", ink: rgb(0xff3b30), paper: black }

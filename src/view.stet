@@ -3,6 +3,7 @@ import extra/term_ui as ui
 import extra/tui { Frame, Key, Mods, Run, Style }
 import ./book
 import ./game { Game }
+import ./marks { marks_for }
 import ./page { Direction, Side }
 import ./picture { side_columns, side_rows }
 import ./words
@@ -85,5 +86,6 @@ fn draw_side(edit frame: Frame, game: Game, side: Side) {
   label = if is_here { " {side.name.upper_ascii()}: you are here " } else { "{side}" }
   style = Style { reverse: is_here, dim: not is_here }
   put_centered(edit frame, column + side_columns / 2, 1, label, style)
-  picture.draw_side(game.board, side, game.facing).put_on(edit frame, column, 2)
+  marks = marks_for(game.board, game.news)
+  picture.draw_side(game.board, side, game.facing, marks).put_on(edit frame, column, 2)
 }

@@ -39,6 +39,7 @@ test "Space, Shift and a capital all pull" {
 test "a refusal says why" {
   expect screen_after(1, "{to_tab}ssss")
     .contains("Nothing moves: the red tab is at the end of its slot.")
+  expect screen_after(1, "{to_tab}ssss").contains("▀▄▀")
   expect screen_after(1, "ddwwd").contains("The red tab only slides up and down.")
   expect screen_after(1, "ddddd").contains("You stop at the water.")
   expect screen_after(1, " ").contains("There's no tab to pull")

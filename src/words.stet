@@ -3,7 +3,7 @@ import ./board { Action, Board, Deed, Refusal }
 import ./game { Game }
 import ./linkage { Step }
 import ./mechanism { Cause }
-import ./page { Axis, Page, Side, Spot }
+import ./page { Direction, Page, Side, Spot }
 
 // Names a piece by what it is on this side, as in "the blue bridge".
 fn name(page: Page, piece: Size, side: Side = :front) -> Text {
@@ -13,18 +13,12 @@ fn name(page: Page, piece: Size, side: Side = :front) -> Text {
 
 fn capitalized(text: Str) -> Text { text[..1].upper_ascii() + text[1..] }
 
-table way(axis: Axis, step: Step) -> Str {
-  :vertical   | -1 => "up"
-  :vertical   | _  => "down"
-  :horizontal | -1 => "left"
-  :horizontal | _  => "right"
-}
-
 fn describe_steps(page: Page, driver: Size, steps: [Step]) -> Text {
-  var text = "{name(page, driver)} slides {way(page.pieces[driver].axis, steps[driver])}"
+  var text =
+    "{name(page, driver)} slides {Direction.along(page.pieces[driver].axis, steps[driver])}"
   for at, piece in page.pieces {
     if at != driver and steps[at] != 0 {
-      text.add(", {name(page, at)} {way(piece.axis, steps[at])}")
+      text.add(", {name(page, at)} {Direction.along(piece.axis, steps[at])}")
     }
   }
 
