@@ -4,20 +4,29 @@ import ./mechanism { Jam, covers, is_clear, is_forced, is_moved_by, is_real }
 import ./page { Cover, Direction, Fixing, Offset, Page, Spot }
 
 // All that can change on a page.
-pub data Pose { offsets: List<Offset>, fixings: List<Fixing>, worm: Spot }
+pub data Pose { offsets: List<Offset>, fixings: List<Fixing>, worm: Spot, glue: Size }
 
 pub type Action =
   | walk(Direction)  // Walking into a tab pushes it.
   | pull(Direction)  // Steps this way, and drags the tab that's on the opposite side.
   | crawl
+  | reglue  // Glues the loose joint that's underfoot, or peels it apart.
 
-pub type Deed = walked | crawled | slid(driver: Size, steps: List<Step>)
+pub type Deed =
+  | walked
+  | crawled
+  | glued(joint: Size)
+  | peeled(joint: Size)
+  | slid(driver: Size, steps: List<Step>)
 
 pub type Refusal =
   | no_way(Spot)
   | no_tab
   | no_hole
   | hole_covered(piece: Size, spot: Spot)
+  | no_loose_joint
+  | no_glue
+  | out_of_reach(piece: Size)
   | across_slot(piece: Size)
   | jammed(driver: Size, jam: Jam)
   // The pieces could move by these steps, but the worm would have nowhere to stand.
@@ -29,6 +38,13 @@ pub type Board { pub readonly page: Frozen<Page>, pub readonly pose: Pose }
   claim is_clear(@page, @pose.offsets)
   // The worm is never crushed, or left with nothing underfoot.
   claim is_safe(@page, @pose.offsets, @pose.worm)
+  // Every dab of glue is either with the worm or in a joint.
+  claim @pose.glue + @pose.fixings.count(fixing => fixing is :glued)
+    == @page.spare_glue + @page.joints.count(joint => joint.starts_as is :glued)
+  // Firm joints stay firm, and loose ones stay loose.
+  claim every at in 0..@pose.fixings.size {
+    (@pose.fixings[at] is :firm) == (@page.joints[at].starts_as is :firm)
+  }
 
 spec fn is_safe(page: Page, offsets: [Offset], spot: Spot) -> Bool {
   offsets.size == page.pieces.size
@@ -63,7 +79,13 @@ pub fn Board.new(take page: Page) -> Board {
     panic("a page starts with something out of place")
   }
 
-  pose = Pose { offsets, fixings: page.joints.map(joint => joint.starts_as), worm: page.start }
+  pose = Pose {
+    offsets,
+    fixings: page.joints.map(joint => joint.starts_as),
+    worm: page.start,
+    glue: page.spare_glue,
+  }
+
   Board { page: Frozen.of(page), pose }
 }
 
@@ -77,6 +99,20 @@ pub fn Board.joint_spot(self, index: Size) -> Spot {
   spot = Spot { side: :back, x: joint.x, y: joint.y }
   if joint.link.reverses { return spot }
   spot.moved(@page.pieces[joint.link.first].axis, @pose.offsets[joint.link.first])
+}
+
+pub fn Board.loose_joint_underfoot(self) -> Size? {
+  for at, fixing in @pose.fixings {
+    if fixing is not :firm and @joint_spot(at) == @pose.worm { return at }
+  }
+
+  none
+}
+
+// Whether this piece lies next to this joint.
+pub fn Board.touches(self, joint: Size, piece: Size) -> Bool {
+  spot = @joint_spot(joint)
+  Direction.all.any(direction => @cover_at(spot.toward(direction))?.piece == piece)
 }
 
 // Returns the piece whose tab is next to the worm in this direction.
@@ -111,6 +147,7 @@ pub fn Board.act(edit self, action: Action) -> Deed {
     :walk(direction) => @walk(direction)
     :pull(direction) => @drive(@tab_toward(direction.opposite) else fail Refusal.no_tab, direction)
     :crawl => @crawl()
+    :reglue => @reglue()
   }
 }
 
@@ -130,6 +167,25 @@ fn Board.crawl(edit self) -> Deed {
 
   @pose.worm = target
   :crawled
+}
+
+fn Board.reglue(edit self) -> Deed {
+  joint = @loose_joint_underfoot() else fail Refusal.no_loose_joint
+  if @pose.fixings[joint] is :glued {
+    @pose.fixings[joint] = :unglued
+    @pose.glue += 1
+    return :peeled(joint)
+  }
+
+  if @pose.glue == 0 { fail Refusal.no_glue }
+  link = @page.joints[joint].link
+  for piece in [link.first, link.second] {
+    if not @touches(joint, piece) { fail Refusal.out_of_reach(piece) }
+  }
+
+  @pose.fixings[joint] = :glued
+  @pose.glue -= 1
+  :glued(joint)
 }
 
 // Moves a tab and the worm one step together. A worm that stands on the tab's own piece is carried

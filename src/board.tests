@@ -74,3 +74,36 @@ test "a strip that lies across a hole closes it from both sides" {
   var board = Board.new(covered)
   expect board.act(:crawl) fails :hole_covered(0, Spot { side: :back, x: 1, y: 2 })
 }
+
+// On the fifth page, this walks to the glued flap.
+const to_flap = "ddwwodd"
+
+test "peeling a joint frees its glue, and gluing uses it" {
+  peeled = played(5, "{to_flap}g").pose
+  expect peeled.fixings == [:glued, :unglued, :unglued] and peeled.glue == 1
+  moved = played(5, "{to_flap}gdssdg").pose
+  expect moved.fixings == [:glued, :unglued, :glued] and moved.glue == 0
+}
+
+test "a joint can't be glued without glue" {
+  var board = played(5, "{to_flap}dssd")
+  expect board.act(:reglue) fails :no_glue
+}
+
+test "a flap can't be glued to a strip that it doesn't reach" {
+  var board = played(4, "ddoaaawwddwdw")
+  expect board.act(:reglue) fails :out_of_reach(2)
+}
+
+test "a firm joint can't be peeled, and no joint can be reached from the front" {
+  var board = Board.new(Page { ..book.pages[2], start: Spot { side: :back, x: 7, y: 2 } })
+  expect board.act(:reglue) fails :no_loose_joint
+  board = Board.new(Page { ..book.pages[4], start: front(4, 4) })
+  expect board.act(:reglue) fails :no_loose_joint
+}
+
+test "a mechanism that fights itself moves once the loop is peeled open" {
+  var board = played(5, "ddwd")
+  expect board.act(:walk(:down)) fails :jammed(0, Jam { cause: :pulled_both_ways(1), .. })
+  expect played(5, "{to_flap}gaaosds").pose.offsets == [1, -1, 0]
+}

@@ -32,6 +32,7 @@ pub fn Game.act(edit self, action: Action) {
 // Returns the one thing that the worm would do here if it were just told to get on with it.
 pub fn Game.nearest_action(self) -> Action? {
   if @board.page.terrain_at(@board.pose.worm) is :hole { return :crawl }
+  if @board.loose_joint_underfoot() is not none { return :reglue }
   direction = try Direction.all.first_where(direction => @can_pull(direction))
   :pull(direction)
 }

@@ -2,7 +2,7 @@
 import ./board { Action, Board }
 import ./book
 
-// Walks and pulls are the game's own keys, and o is for a hole.
+// Walks and pulls are the game's own keys, o is for a hole, and g is for glue.
 table action_of(letter: Char) -> Action {
   'w'  => :walk(:up)
   'a'  => :walk(:left)
@@ -13,6 +13,7 @@ table action_of(letter: Char) -> Action {
   'S'  => :pull(:down)
   'D'  => :pull(:right)
   'o'  => :crawl
+  'g'  => :reglue
   else => panic("no such action")
 }
 

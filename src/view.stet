@@ -1,6 +1,7 @@
 // What the screen shows, and what each key does.
 import extra/term_ui as ui
 import extra/tui { Frame, Key, Mods, Run, Style }
+import ./board { Pose }
 import ./book
 import ./game { Game }
 import ./marks { marks_for }
@@ -68,6 +69,7 @@ fn put_centered(edit frame: Frame, middle: Int, row: Int, text: Str, style: Styl
 fn draw_page(edit frame: Frame, game: Game) {
   frame.put(1, 0, "Page {game.page_number} of {book.pages.size}", Style { dim: true })
   put_centered(edit frame, screen_columns / 2, 0, game.board.page.title, Style { bold: true })
+  draw_glue(edit frame, game.board.pose)
   for side in Side.all { draw_side(edit frame, game, side) }
   for row in 0..side_rows { frame.put(side_columns, 2 + row, "▕▏", Style { dim: true }) }
 
@@ -78,6 +80,14 @@ fn draw_page(edit frame: Frame, game: Game) {
   }
 
   frame.put(1, news_row + 3, "arrows move/push  Shift+arrow pull  q quit", Style { dim: true })
+}
+
+// Shows a full dot for each dab that the worm has, and an empty one for each that's in a joint.
+fn draw_glue(edit frame: Frame, pose: Pose) {
+  dots = "●".repeat(pose.glue) + "○".repeat(pose.fixings.count(fixing => fixing is :glued))
+  if dots.is_empty() { return }
+  text = "Glue {dots}"
+  frame.put(screen_columns - 1 - text.char_count(), 0, text, Style { color: :yellow })
 }
 
 fn draw_side(edit frame: Frame, game: Game, side: Side) {

@@ -61,3 +61,17 @@ test "Space turns the page from its corner" {
   expect screen_after(1, to_corner).contains("Space: turn the page")
   expect screen_after(1, "{to_corner} ").contains("The Watchtower")
 }
+
+test "Space peels and glues, and the glue is counted" {
+  expect screen_after(5, "ddww dd").contains(each("Glue ○○", "Space: peel the flap apart"))
+  expect screen_after(5, "ddww dd ").contains(each("Glue ●○", "Space: glue the flap"))
+  expect screen_after(5, "ddww dd dssd ").contains("blue and yellow strips now move in opposite")
+}
+
+test "a piece that's pulled both ways is named, and has both arrows" {
+  expect screen_after(5, "ddwds").contains("Nothing moves: the blue tower is pulled both ways")
+  game = game_after(5, "ddwds")
+  on_tower =
+    marks_for(game.board, game.news).filter(mark => mark.spot.side is :front and mark.spot.x == 5)
+  expect on_tower.map(mark => mark.kind) == [:arrow(:up), :arrow(:down)]
+}

@@ -25,9 +25,20 @@ fn describe_steps(page: Page, driver: Size, steps: [Step]) -> Text {
   "{capitalized(text)}."
 }
 
+fn name_joined(page: Page, joint: Size) -> Text {
+  link = page.joints[joint].link
+  "The {page.pieces[link.first].color} and {page.pieces[link.second].color} strips"
+}
+
 fn describe_deed(page: Page, deed: Deed) -> Text {
   match deed {
     :walked | :crawled => page.story
+    :glued(joint) => {
+      how = if page.joints[joint].link.reverses { "in opposite directions" } else { "together" }
+      "Glued. {name_joined(page, joint)} now move {how}."
+    }
+    :peeled(joint) =>
+      "You peel off the glue, and keep it. {name_joined(page, joint)} come apart here."
     :slid(driver, steps) => describe_steps(page, driver, steps)
   }
 }
@@ -73,6 +84,10 @@ fn describe_refusal(board: Board, refusal: Refusal) -> Text {
     :no_hole => "There's no hole here."
     :hole_covered(piece, spot) =>
       "The hole is closed: {name(board.page, piece, spot.side)} lies across it."
+    :no_loose_joint => "There's no loose joint here."
+    :no_glue => "You have no glue. Peel some from another loose joint."
+    :out_of_reach(piece) =>
+      "This joint doesn't reach {name(board.page, piece, :back)}. Slide them into line first."
     :across_slot(piece) => {
       ways = if board.page.pieces[piece].axis is :vertical {
         "up and down"
@@ -96,16 +111,21 @@ pub fn news(game: Game) -> Text {
 }
 
 // Says what an action would do from where the worm is, as in "pull the tab left".
-fn describe_action(action: Action) -> Text {
+fn describe_action(board: Board, action: Action) -> Text {
   match action {
     :walk(direction) => "push the tab {direction}"
     :pull(direction) => "pull the tab {direction}"
     :crawl => "crawl through the hole"
+    :reglue => {
+      at = board.loose_joint_underfoot() else panic("there's no joint to describe")
+      noun = if board.page.joints[at].link.reverses { "pivot" } else { "flap" }
+      if board.pose.fixings[at] is :glued { "peel the {noun} apart" } else { "glue the {noun}" }
+    }
   }
 }
 
 // Says what Space would do.
 pub fn prompt(game: Game) -> Text? {
   if game.board.is_finished() { return "turn the page" }
-  describe_action(try game.nearest_action())
+  describe_action(game.board, try game.nearest_action())
 }
