@@ -76,7 +76,7 @@ const torn_bridge = Sketch {
     ~~~~~~~~~b~~~~~~~~~~~~~~~~ ~~~~~~~2~~~~~~~~~~~~~~~~~~
     ~~~~~~~~~b~~~~~~~~~~~~~~~~ ..~~~b~b~b~b~b~b~~~~~~~~..
     ....~~~~~~##..##~~~~~~.... ......~~~~~~~1~~~~~~......
-    .................A........ ..~~~~~~~~~a~a~a~a~a~a~~..
+    .....................A.... ..~~~~~~~~~a~a~a~a~a~a~~..
     ##@@..oo................## ......oo..................
     """,
   pieces: [

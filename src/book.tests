@@ -1,0 +1,100 @@
+// These tests visit every position that a player can reach on every page.
+import ./board { Action, Board, Deed, Pose }
+import ./page { Side, Spot, height, width }
+import ./solver { all_actions, solve }
+
+fn reachable(page: Page) -> List<Board> {
+  var boards: List<Board> = [Board.new(page)], seen = Set<Pose>(), at = 0
+  seen.add(boards[0].pose)
+  while at < boards.size {
+    for action in all_actions {
+      var next = copy boards[at]
+      _ = next.act(action) catch _ { continue }
+      if seen.has(next.pose) { continue }
+      seen.add(next.pose)
+      boards.push(next)
+    }
+
+    at += 1
+  }
+
+  boards
+}
+
+fn reverse_of(action: Action, deed: Deed) -> Action {
+  match action {
+    :walk(direction) if deed is :slid(_, _) => :pull(direction.opposite)
+    :walk(direction) | :pull(direction) => :walk(direction.opposite)
+    :crawl | :reglue => action
+  }
+}
+
+// If every action can be taken back, the start can be reached from anywhere, and so can the goal.
+test "the worm can never get stuck" {
+  set_time_limit(120s)
+  boards = reachable(pages[each(0..pages.size)])
+  expect boards.any(board => board.is_finished())
+  for board in boards {
+    for action in all_actions {
+      var next = copy board
+      deed = next.act(action) catch _ { continue }
+      _ = next.act(reverse_of(action, deed))
+      expect next.pose == board.pose
+    }
+  }
+}
+
+test "a joint that holds always touches both of its strips" {
+  set_time_limit(120s)
+  for board in reachable(pages[each(0..pages.size)]) {
+    for at, joint in board.page.joints {
+      if board.pose.fixings[at] is :unglued { continue }
+      expect board.touches(at, joint.link.first) and board.touches(at, joint.link.second)
+    }
+  }
+}
+
+test "the way through a page moves every one of its pieces" {
+  set_time_limit(120s)
+  var board = Board.new(pages[each(0..pages.size)]), moved = Set<Int>()
+  for move in solve(board) else panic("there's no way") {
+    _ = board.act(move.action)
+    for piece, offset in board.pose.offsets {
+      if offset != 0 { moved.add(piece) }
+    }
+  }
+
+  expect board.is_finished() and moved.size == board.page.pieces.size
+}
+
+test "every hole goes right through its page" {
+  page = pages[each(0..pages.size)]
+  for y in 0..height {
+    for x in 0..width {
+      expect Side.all.count(side => page.terrain_at(Spot { side, x, y }) is :hole) != 1
+    }
+  }
+}
+
+test "scenery is fixed to its strip through the page, and its slot stays on the page" {
+  page = pages[each(0..pages.size)]
+  for piece in page.pieces {
+    front = piece.parts.filter(part => part.side is :front)
+    back = piece.parts.filter(part => part.side is :back)
+    expect front.is_empty() == (piece.scenery is :strip)
+    expect front.is_empty()
+      or front.any(part => back.any(other => (part.x, part.y) == (other.x, other.y)))
+    for part in piece.parts {
+      for offset in [piece.min_offset, piece.max_offset] {
+        expect page.terrain_at(piece.spot_of(part, offset)) is not :edge
+      }
+    }
+  }
+}
+
+test "joined pieces slide along the same axis" {
+  page = pages[each(0..pages.size)]
+  for joint in page.joints {
+    expect page.pieces[joint.link.first].axis == page.pieces[joint.link.second].axis
+  }
+}

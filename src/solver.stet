@@ -1,0 +1,47 @@
+// Finds the shortest way to a page's goal, by a breadth-first search.
+import ./board { Action, Board, Pose }
+import ./page { Direction, Spot }
+
+pub const all_actions: List<Action> = Direction.all.map(direction => Action.walk(direction))
+  + Direction.all.map(direction => Action.pull(direction))
+  + [:crawl, :reglue]
+
+// An action, and where the worm stands to take it.
+pub data Move { from: Spot, action: Action, is_plain_step: Bool }
+
+data Visit { board: Board, came_by: (Size, Move)? }
+
+fn moves_to(visits: [Visit], last: Size) -> List<Move> {
+  var moves = List<Move>(), at = last
+  while visits[at].came_by is some((previous, move)) {
+    moves.push(move)
+    at = previous
+  }
+
+  moves.reversed()
+}
+
+// Returns none if the goal can't be reached.
+pub fn solve(start: Board) -> List<Move>? {
+  var visits: List<Visit> = [Visit { board: start, came_by: none }]
+  var seen = Set<Pose>(), at: Size = 0
+  seen.add(start.pose)
+  while at < visits.size {
+    if visits[at].board.is_finished() { return moves_to(visits, at) }
+
+    for action in all_actions {
+      var next = copy visits[at].board
+      from = next.pose.worm
+      deed = next.act(action) catch _ { continue }
+      if seen.has(next.pose) { continue }
+
+      seen.add(next.pose)
+      move = Move { from, action, is_plain_step: deed is :walked }
+      visits.push(Visit { board: next, came_by: (at, move) })
+    }
+
+    at += 1
+  }
+
+  none
+}

@@ -1,0 +1,12 @@
+import ./book
+import ./page { Page }
+import ./playing { played }
+
+test "the way is as short as it can be" {
+  moves = solve(played(1, "ddwwwdsssdwwddddddss")) else panic("there's no way")
+  expect moves.map(move => move.action) == [:walk(:right), :walk(:right)]
+}
+
+test "there's no way across the moat without its pivot" {
+  expect solve(Board.new(Page { ..book.pages[0], joints: [] })) is none
+}
