@@ -2,8 +2,16 @@
 import ./page { Page }
 import ./sketch { Sketch, flap, piece, pivot }
 
-pub const pages: List<Page> =
-  [moat, watchtower, sentries, torn_bridge, tangle].map(each => each.to_page())
+pub const pages: List<Page> = [
+  moat,
+  watchtower,
+  sentries,
+  torn_bridge,
+  tangle,
+  herons,
+  harbor,
+  crane,
+].map(each => each.to_page())
 
 const moat = Sketch {
   title: "The Moat",
@@ -108,4 +116,81 @@ const tangle = Sketch {
     piece(:bridge, :vertical, -2, 1),
   ],
   joints: [pivot('a', 'b', :glued), flap('a', 'b', :glued), pivot('b', 'c', :unglued)],
+}
+
+const herons = Sketch {
+  title: "The Three Herons",
+  story: "A wing will carry you, if you stand on it and push its tab. But there are three wings here, and only one dab of glue.",
+  setting: :sky,
+  map: """
+    ~~~~~~~~~~~~~~~~~~....**.. ..........................
+    ~~~~~~~~~~~~~~~~........~~ ~~~~~~~~~~~~~~~~~~~~~~~~~~
+    ~~~~~~~c~c~c~c~~~~~~~~~~~~ ~~~~~~~c~c~c~c~C~c~c~c~~~~
+    ~~~~~~oo....~~~~~~~~~~~~~~ ......oo~~~~~~~~~2~~~~~~~~
+    ~~~~~~~~~~~~~~~b~b~b~b~~~~ ~~~~~~~~~~~~~b~b~b~b~b~b~~
+    ~~~~~~~~~~~~~~~~oo......~~ ~~~~~~~~~~~~~~~1oo........
+    ~~~a~a~a~A~~~~~~~~~~~~~~~~ ~a~a~a~a~a~a~a~a~~~~~~~~~~
+    ....oo~~~~~~~~~~~~~~~~~~~~ ....oo....................
+    @@......~~~~~~~~~~~~~~~~~~ ..........................
+    """,
+  pieces: [
+    piece(:wing, :horizontal, 0, 5),
+    piece(:wing, :horizontal, -2, 1),
+    piece(:wing, :horizontal, -1, 2),
+  ],
+  joints: [pivot('a', 'b', :glued), pivot('b', 'c', :unglued)],
+}
+
+const harbor = Sketch {
+  title: "The Crowded Harbor",
+  story: "Two mechanisms were squeezed onto this page, and they get in each other's way. One's strips may be the path to the other's tab.",
+  setting: :castle,
+  map: """
+    ######..........~~..~~~~## ~~~~~~~~~~~~....~~..~~....
+    ####......##oo...coo~~~~.. ~~~~~~~~~~~~oo..~coo~~....
+    ~~~~~~~~~~~a~~~~~c..~~~~** ~~~~~~~~~~~~....~c~~~d....
+    ~~~~~~~~~~~a~~~~~c##~~~~## ~~~~~~~a~a~A~a~a~c~2~d....
+    ~~~~~~~~~~oo....~~##~d~d## ~~~~~~~1~~oo~~~~~~~~~d....
+    ~~~~~~~~~b~~~~~~~~~~~~~~~~ ~b~b~b~B~b~b~b~b~~~~~d....
+    ~~~~~~~~~b~~~~~~~~~~~~~~~~ ......~~~~~~~~~~~~~~~D....
+    ..........##..~~~~~~~~~~~~ ......~~~~~~~~~~~~~~~d....
+    @@..oo..........~~~~~~~~~~ ....oo~~~~~~~~~~~~~~~d....
+    """,
+  pieces: [
+    piece(:bridge, :horizontal, -3, 0),
+    piece(:bridge, :horizontal, 0, 3),
+    piece(:tower, :vertical, 0, 2),
+    piece(:bridge, :vertical, -2, 0),
+  ],
+  joints: [pivot('a', 'b'), pivot('c', 'd')],
+}
+
+const crane = Sketch {
+  title: "The Paper Crane",
+  story: "There she is, beyond two wings and two towers. Three joints have come loose, and the last dab of glue has to do for them all.",
+  setting: :sky,
+  map: """
+    ~~....~~~~~~~~~~~~~~~~~~~~ ....~~~~~~~~~~~~~~..~~~~~~
+    ......~~~~~~~~~~~~~~~~~~~~ ....~a~~~b~~~~~~~~~~~~~~~~
+    ......~~~~..~~oo~~~~~~~~~~ ....~a~~~b~2~coo~~..~e~~~~
+    .....A~b~b..~c..~~~~~e~~~~ ....~a~~~b~~~c~3~d~4~e~~~~
+    ......~~~~...c..~~~~.e.... ....~a~1~b~~~C~~~d~~~E~~~~
+    ......~~~~oo~c..~d~d~e..** ....~a~~~boo~c~~~d~~~e~~~~
+    @@....~~~~~~~~~~~~~~~~.... ....~~~~~b..~c~~~d~~~e~~~~
+    ......~~~~~~......~~~~~~~~ ....~~~~~~..~~....~~~~~~~~
+    ~~....~~~~..........~~~~~~ ....~~~~~~..~~....~~~~~~~~
+    """,
+  pieces: [
+    piece(:tab, :vertical, -1, 2),
+    piece(:wing, :vertical, -1, 2),
+    piece(:tower, :vertical, -2, 0),
+    piece(:wing, :vertical, -3, 0),
+    piece(:tower, :vertical, -2, 1),
+  ],
+  joints: [
+    pivot('a', 'b'),
+    flap('b', 'c', :glued),
+    pivot('c', 'd', :unglued),
+    pivot('d', 'e', :unglued),
+  ],
 }
