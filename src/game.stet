@@ -6,13 +6,15 @@ import ./page { Direction }
 pub type PageNumber = Int where 1 <= it <= book.pages.size
 
 // What the screen has to tell the player.
-pub type News = story | did(Deed) | refused(Refusal)
+pub type News = story | did(Deed) | refused(Refusal) | undid | nothing_to_undo | restarted
 
 pub type Game {
   pub readonly page_number: PageNumber,
   pub readonly board: Board,
   pub readonly news: News = :story,
   pub readonly facing: Direction = :right,
+  // The boards that `undo` goes back through, oldest first.
+  past: List<Board> = [],
 }
 
 pub fn Game.new(page_number: PageNumber) -> Game {
@@ -20,13 +22,43 @@ pub fn Game.new(page_number: PageNumber) -> Game {
 }
 
 pub fn Game.act(edit self, action: Action) {
+  // A refusal changes nothing on the page, and anything else can be undone.
+  claim if @news is :refused(_) {
+    identical(@board, old @board) and identical(@past, old @past)
+  } else {
+    identical(@past, old @past + [old @board])
+  }
+
+  before = @board
   if action is :walk(direction) { @facing = direction }
   deed = @board.act(action) catch refusal {
     @news = :refused(refusal)
     return
   }
 
+  @past.push(before)
   @news = if deed is :walked | :crawled { :story } else { :did(deed) }
+}
+
+pub fn Game.undo(edit self) {
+  claim if (old @past).is_empty() {
+    identical(@board, old @board) and @past.is_empty()
+  } else {
+    identical(@past + [@board], old @past)
+  }
+
+  if @past.pop() is some(board) {
+    @board = board
+    @news = :undid
+  } else {
+    @news = :nothing_to_undo
+  }
+}
+
+// Puts the page back as it was found. This can be undone too.
+pub fn Game.restart(edit self) {
+  @past.push(replace(edit @board, Board.new(book.pages[@page_number - 1])))
+  @news = :restarted
 }
 
 // Returns the one thing that the worm would do here if it were just told to get on with it.

@@ -39,6 +39,8 @@ fn handle_key(edit game: Game, key: Key, mods: Mods) -> Bool {
 
   match key {
     :char(' ') | :enter => game.do_nearest_action()
+    :char('u') | :backspace => game.undo()
+    :char('r') => game.restart()
     :char('q') => ui.quit()
     else => return false
   }
@@ -79,7 +81,12 @@ fn draw_page(edit frame: Frame, game: Game) {
     frame.put(1, news_row + 2, "Space: {prompt}", Style { color: :green, bold: true })
   }
 
-  frame.put(1, news_row + 3, "arrows move/push  Shift+arrow pull  q quit", Style { dim: true })
+  frame.put(
+    1,
+    news_row + 3,
+    "arrows move/push  Shift+arrow pull  u undo  r restart  q quit",
+    Style { dim: true },
+  )
 }
 
 // Shows a full dot for each dab that the worm has, and an empty one for each that's in a joint.

@@ -75,3 +75,14 @@ test "a piece that's pulled both ways is named, and has both arrows" {
     marks_for(game.board, game.news).filter(mark => mark.spot.side is :front and mark.spot.x == 5)
   expect on_tower.map(mark => mark.kind) == [:arrow(:up), :arrow(:down)]
 }
+
+test "u takes back one action at a time, glue included, and passes over refusals" {
+  expect game_after(1, "{to_tab}ssssu").board == game_after(1, "{to_tab}ss").board
+  expect game_after(5, "ddww dd {each("u", "\x7f")}").board == game_after(5, "ddww dd").board
+  expect screen_after(1, "duu").contains("nothing to undo")
+}
+
+test "r starts the page again, and can itself be undone" {
+  expect game_after(5, "ddww dd r").board == Game.new(5).board
+  expect game_after(5, "ddww dd ru").board == game_after(5, "ddww dd ").board
+}

@@ -105,6 +105,9 @@ fn describe_refusal(board: Board, refusal: Refusal) -> Text {
 pub fn news(game: Game) -> Text {
   match game.news {
     :story => game.board.page.story
+    :undid => "Undone."
+    :nothing_to_undo => "There's nothing to undo on this page."
+    :restarted => "The page folds shut, and opens as you found it. Press u if you didn't mean that."
     :did(deed) => describe_deed(game.board.page, deed)
     :refused(refusal) => describe_refusal(game.board, refusal)
   }
