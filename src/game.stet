@@ -2,11 +2,19 @@
 import ./board { Action, Board, Deed, Refusal }
 import ./book
 import ./page { Direction }
+import ./solver { Move }
 
 pub type PageNumber = Int where 1 <= it <= book.pages.size
 
 // What the screen has to tell the player.
-pub type News = story | did(Deed) | refused(Refusal) | undid | nothing_to_undo | restarted
+pub type News =
+  | story
+  | did(Deed)
+  | refused(Refusal)
+  | undid
+  | nothing_to_undo
+  | restarted
+  | hint(Move?)
 
 pub type Game {
   pub readonly page_number: PageNumber,
@@ -37,6 +45,9 @@ pub fn Game.act(edit self, action: Action) {
   }
 
   @past.push(before)
+
+  // A hint stays up while the worm walks to it.
+  if deed is :walked and @news is :hint(_) and not @board.is_finished() { return }
   @news = if deed is :walked | :crawled { :story } else { :did(deed) }
 }
 
@@ -60,6 +71,8 @@ pub fn Game.restart(edit self) {
   @past.push(replace(edit @board, Board.new(book.pages[@page_number - 1])))
   @news = :restarted
 }
+
+pub fn Game.ask_for_hint(edit self) { @news = :hint(solver.hint(@board)) }
 
 // Returns the one thing that the worm would do here if it were just told to get on with it.
 pub fn Game.nearest_action(self) -> Action? {

@@ -5,7 +5,7 @@ import ./linkage { Step }
 import ./mechanism { Jam }
 import ./page { Direction, Part, Piece, Side, Spot }
 
-pub type MarkKind = arrow(Direction) | cross
+pub type MarkKind = arrow(Direction) | cross | star
 pub data Mark { spot: Spot, kind: MarkKind }
 
 // Returns the part of a piece that leads on this side when the piece moves by `step`.
@@ -55,6 +55,7 @@ pub fn marks_for(board: Board, news: News) -> List<Mark> {
     :refused(:jammed(_, jam)) => arrows(board, jam.steps) + blame(board, jam)
     :refused(:no_footing(spot, steps)) => arrows(board, steps) + cross(spot)
     :refused(:hole_covered(_, spot)) => cross(spot)
+    :hint(move) => [Mark { spot: move?.from else board.page.goal, kind: :star }]
     else => []
   }
 }

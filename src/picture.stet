@@ -63,6 +63,7 @@ fn Painter.draw_marks(edit self, marks: [Mark]) {
     @stamp(mark.spot, match mark.kind {
       :arrow(direction) => sprites.arrow(direction)
       :cross => sprites.cross
+      :star => sprites.star
     })
   }
 }

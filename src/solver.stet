@@ -1,13 +1,13 @@
 // Finds the shortest way to a page's goal, by a breadth-first search.
-import ./board { Action, Board, Pose }
+import ./board { Action, Board, Deed, Pose }
 import ./page { Direction, Spot }
 
 pub const all_actions: List<Action> = Direction.all.map(direction => Action.walk(direction))
   + Direction.all.map(direction => Action.pull(direction))
   + [:crawl, :reglue]
 
-// An action, and where the worm stands to take it.
-pub data Move { from: Spot, action: Action, is_plain_step: Bool }
+// An action, where the worm stands to take it, and what comes of it.
+pub data Move { from: Spot, action: Action, deed: Deed }
 
 data Visit { board: Board, came_by: (Size, Move)? }
 
@@ -36,7 +36,7 @@ pub fn solve(start: Board) -> List<Move>? {
       if seen.has(next.pose) { continue }
 
       seen.add(next.pose)
-      move = Move { from, action, is_plain_step: deed is :walked }
+      move = Move { from, action, deed }
       visits.push(Visit { board: next, came_by: (at, move) })
     }
 
@@ -44,4 +44,12 @@ pub fn solve(start: Board) -> List<Move>? {
   }
 
   none
+}
+
+// Returns the first move on the shortest way that's more than a plain step, or none if the worm can
+// simply walk to the goal.
+pub fn hint(board: Board) -> Move? {
+  // book.tests shows that the goal can be reached from every position in the book.
+  moves = solve(board) else panic("the worm is stuck")
+  moves.first_where(move => move.deed is not :walked)
 }

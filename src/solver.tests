@@ -10,3 +10,9 @@ test "the way is as short as it can be" {
 test "there's no way across the moat without its pivot" {
   expect solve(Board.new(Page { ..book.pages[0], joints: [] })) is none
 }
+
+test "a hint skips the walking" {
+  expect hint(played(1, "")) is some(move) and move.deed is :slid(0, [1, -1])
+  expect hint(played(2, ""))?.from == Spot { side: :front, x: 1, y: 2 }
+  expect hint(played(1, "ddwwwdsss")) is none
+}

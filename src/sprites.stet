@@ -113,3 +113,4 @@ pub table arrow(direction: Direction) -> Sprite {
 }
 
 pub const cross = Sprite { top: "▀▄▀", bottom: "▄▀▄", ink: rgb(0xff3b30), paper: black }
+pub const star = Sprite { top: "***", bottom: "***", ink: white, paper: rgb(0xd0189c) }

@@ -41,6 +41,7 @@ fn handle_key(edit game: Game, key: Key, mods: Mods) -> Bool {
     :char(' ') | :enter => game.do_nearest_action()
     :char('u') | :backspace => game.undo()
     :char('r') => game.restart()
+    :char('h') => game.ask_for_hint()
     :char('q') => ui.quit()
     else => return false
   }
@@ -84,7 +85,7 @@ fn draw_page(edit frame: Frame, game: Game) {
   frame.put(
     1,
     news_row + 3,
-    "arrows move/push  Shift+arrow pull  u undo  r restart  q quit",
+    "arrows move/push  Shift+arrow pull  u undo  r restart  h hint  q quit",
     Style { dim: true },
   )
 }

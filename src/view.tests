@@ -86,3 +86,10 @@ test "r starts the page again, and can itself be undone" {
   expect game_after(5, "ddww dd r").board == Game.new(5).board
   expect game_after(5, "ddww dd ru").board == game_after(5, "ddww dd ").board
 }
+
+test "a hint says where to go, and stays until the worm does something there" {
+  expect screen_after(2, each("h", "hdw"))
+    .contains(each("go to the stars, and crawl through", "***"))
+  expect not screen_after(2, "hdww ").contains("Hint")
+  expect screen_after(1, "{to_tab}sssh").contains("the way is open")
+}

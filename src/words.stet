@@ -4,6 +4,7 @@ import ./game { Game }
 import ./linkage { Step }
 import ./mechanism { Cause }
 import ./page { Direction, Page, Side, Spot }
+import ./solver { Move }
 
 // Names a piece by what it is on this side, as in "the blue bridge".
 fn name(page: Page, piece: Size, side: Side = :front) -> Text {
@@ -102,12 +103,32 @@ fn describe_refusal(board: Board, refusal: Refusal) -> Text {
   }
 }
 
+fn joint_noun(page: Page, joint: Size) -> Str {
+  if page.joints[joint].link.reverses { "pivot" } else { "flap" }
+}
+
+fn describe_move(page: Page, move: Move) -> Text {
+  match move.deed {
+    :walked => "walk on"
+    :crawled => "crawl through the hole"
+    :glued(joint) => "glue the {joint_noun(page, joint)}"
+    :peeled(joint) => "peel the {joint_noun(page, joint)} apart"
+    :slid(driver, steps) => {
+      piece = page.pieces[driver]
+      verb = if move.action is :pull(_) { "pull" } else { "push" }
+      "{verb} the {piece.color} tab {Direction.along(piece.axis, steps[driver])}"
+    }
+  }
+}
+
 pub fn news(game: Game) -> Text {
   match game.news {
     :story => game.board.page.story
     :undid => "Undone."
     :nothing_to_undo => "There's nothing to undo on this page."
     :restarted => "The page folds shut, and opens as you found it. Press u if you didn't mean that."
+    :hint(some(move)) => "Hint: go to the stars, and {describe_move(game.board.page, move)}."
+    :hint(none) => "Hint: the way is open. Walk to the stars."
     :did(deed) => describe_deed(game.board.page, deed)
     :refused(refusal) => describe_refusal(game.board, refusal)
   }
@@ -121,7 +142,7 @@ fn describe_action(board: Board, action: Action) -> Text {
     :crawl => "crawl through the hole"
     :reglue => {
       at = board.loose_joint_underfoot() else panic("there's no joint to describe")
-      noun = if board.page.joints[at].link.reverses { "pivot" } else { "flap" }
+      noun = joint_noun(board.page, at)
       if board.pose.fixings[at] is :glued { "peel the {noun} apart" } else { "glue the {noun}" }
     }
   }
