@@ -16,7 +16,10 @@ pub type News =
   | restarted
   | hint(Move?)
 
+pub type Stage = reading | help
+
 pub type Game {
+  pub readonly stage: Stage = :reading,
   pub readonly page_number: PageNumber,
   pub readonly board: Board,
   pub readonly news: News = :story,
@@ -71,6 +74,10 @@ pub fn Game.restart(edit self) {
   @past.push(replace(edit @board, Board.new(book.pages[@page_number - 1])))
   @news = :restarted
 }
+
+pub fn Game.open_help(edit self) { @stage = :help }
+
+pub fn Game.open_page(edit self) { @stage = :reading }
 
 pub fn Game.ask_for_hint(edit self) { @news = :hint(solver.hint(@board)) }
 

@@ -1,18 +1,11 @@
 // What the screen shows, and what each key does.
 import extra/term_ui as ui
-import extra/tui { Frame, Key, Mods, Run, Style }
-import ./board { Pose }
-import ./book
+import extra/tui { Frame, Key, Mods, Style }
 import ./game { Game }
-import ./marks { marks_for }
-import ./page { Direction, Side }
-import ./picture { side_columns, side_rows }
-import ./words
-
-const spine_columns = 2
-const screen_columns = 2 * side_columns + spine_columns
-const screen_rows = side_rows + 6
-const news_row = side_rows + 2
+import ./layout { put_wrapped, screen_columns, screen_rows }
+import ./legend
+import ./page { Direction }
+import ./spread
 
 // This runs again after every key or timer, so it changes the game only inside a handler.
 pub fn show(edit game: Game) {
@@ -31,6 +24,20 @@ table direction_of(key: Key) -> Direction? {
 // Returns false for a key that the game doesn't use, so that Ctrl-C and the like still work.
 fn handle_key(edit game: Game, key: Key, mods: Mods) -> Bool {
   if mods is not :plain | :shift { return false }
+  if key is :char('q') {
+    ui.quit()
+    return true
+  }
+
+  match game.stage {
+    :reading => return handle_page_key(edit game, key, mods)
+    :help => game.open_page()
+  }
+
+  true
+}
+
+fn handle_page_key(edit game: Game, key: Key, mods: Mods) -> Bool {
   if direction_of(key) is some(direction) {
     is_pull = mods is :shift or key is :char('A'..='Z')
     game.act(if is_pull { :pull(direction) } else { :walk(direction) })
@@ -42,7 +49,7 @@ fn handle_key(edit game: Game, key: Key, mods: Mods) -> Bool {
     :char('u') | :backspace => game.undo()
     :char('r') => game.restart()
     :char('h') => game.ask_for_hint()
-    :char('q') => ui.quit()
+    :char('?') => game.open_help()
     else => return false
   }
 
@@ -57,53 +64,10 @@ fn draw_centered(edit frame: Frame, game: Game) {
   }
 
   var screen = Frame.new((screen_columns, screen_rows))
-  draw_page(edit screen, game)
-  frame.put_frame((frame.columns - screen_columns) / 2, (frame.rows - screen_rows) / 2, screen)
-}
-
-fn put_wrapped(edit frame: Frame, column: Int, row: Int, columns: Size, text: Str, style: Style) {
-  for at, runs in tui.wrap([Run { text, style }], columns) { frame.put_row(column, row + at, runs) }
-}
-
-fn put_centered(edit frame: Frame, middle: Int, row: Int, text: Str, style: Style) {
-  frame.put(middle - text.char_count() / 2, row, text, style)
-}
-
-fn draw_page(edit frame: Frame, game: Game) {
-  frame.put(1, 0, "Page {game.page_number} of {book.pages.size}", Style { dim: true })
-  put_centered(edit frame, screen_columns / 2, 0, game.board.page.title, Style { bold: true })
-  draw_glue(edit frame, game.board.pose)
-  for side in Side.all { draw_side(edit frame, game, side) }
-  for row in 0..side_rows { frame.put(side_columns, 2 + row, "▕▏", Style { dim: true }) }
-
-  style = if game.news is :refused(_) { Style { color: :red, bold: true } } else { Style {} }
-  put_wrapped(edit frame, 1, news_row, screen_columns - 2, words.news(game), style)
-  if words.prompt(game) is some(prompt) {
-    frame.put(1, news_row + 2, "Space: {prompt}", Style { color: :green, bold: true })
+  match game.stage {
+    :reading => spread.draw_page(edit screen, game)
+    :help => legend.draw_help(edit screen)
   }
 
-  frame.put(
-    1,
-    news_row + 3,
-    "arrows move/push  Shift+arrow pull  u undo  r restart  h hint  q quit",
-    Style { dim: true },
-  )
-}
-
-// Shows a full dot for each dab that the worm has, and an empty one for each that's in a joint.
-fn draw_glue(edit frame: Frame, pose: Pose) {
-  dots = "●".repeat(pose.glue) + "○".repeat(pose.fixings.count(fixing => fixing is :glued))
-  if dots.is_empty() { return }
-  text = "Glue {dots}"
-  frame.put(screen_columns - 1 - text.char_count(), 0, text, Style { color: :yellow })
-}
-
-fn draw_side(edit frame: Frame, game: Game, side: Side) {
-  column = Int(side) * (side_columns + spine_columns)
-  is_here = game.board.pose.worm.side == side
-  label = if is_here { " {side.name.upper_ascii()}: you are here " } else { "{side}" }
-  style = Style { reverse: is_here, dim: not is_here }
-  put_centered(edit frame, column + side_columns / 2, 1, label, style)
-  marks = marks_for(game.board, game.news)
-  picture.draw_side(game.board, side, game.facing, marks).put_on(edit frame, column, 2)
+  frame.put_frame((frame.columns - screen_columns) / 2, (frame.rows - screen_rows) / 2, screen)
 }

@@ -1,5 +1,6 @@
 // A Session runs the view with no terminal.
 import ./game { PageNumber }
+import ./marks { marks_for }
 
 const down = "\x1b[B"
 const shift_up = "\x1b[1;2A"
@@ -92,4 +93,10 @@ test "a hint says where to go, and stays until the worm does something there" {
     .contains(each("go to the stars, and crawl through", "***"))
   expect not screen_after(2, "hdww ").contains("Hint")
   expect screen_after(1, "{to_tab}sssh").contains("the way is open")
+}
+
+test "? shows the help, and the key that closes it does nothing else" {
+  expect screen_after(1, "?").contains("How a pop-up page works")
+  expect screen_after(1, "?d").contains("The Moat")
+  expect game_after(1, "?d").board == Game.new(1).board
 }
