@@ -193,4 +193,5 @@ const crane = Sketch {
     pivot('c', 'd', :unglued),
     pivot('d', 'e', :unglued),
   ],
+  has_crane: true,
 }

@@ -16,7 +16,7 @@ pub type News =
   | restarted
   | hint(Move?)
 
-pub type Stage = reading | help
+pub type Stage = cover | reading | help | ending
 
 pub type Game {
   pub readonly stage: Stage = :reading,
@@ -31,6 +31,10 @@ pub type Game {
 pub fn Game.new(page_number: PageNumber) -> Game {
   Game { page_number, board: Board.new(book.pages[page_number - 1]) }
 }
+
+pub fn Game.at_cover() -> Game { Game { ..Game.new(1), stage: :cover } }
+
+pub fn Game.is_on_last_page(self) -> Bool { @page_number == book.pages.size }
 
 pub fn Game.act(edit self, action: Action) {
   // A refusal changes nothing on the page, and anything else can be undone.
@@ -100,5 +104,5 @@ pub fn Game.do_nearest_action(edit self) {
 }
 
 fn Game.turn_page(edit self) {
-  if PageNumber.of(@page_number + 1) is some(next) { self = Game.new(next) }
+  if @is_on_last_page() { @stage = :ending } else { self = Game.new(@page_number + 1) }
 }

@@ -11,7 +11,7 @@ import ./view
 
 // Helps a bookworm through a damaged pop-up book.
 data Options {
-  page: PageNumber = 1,  // open the book at page N
+  page: PageNumber?,  // open the book at page N
 }
 
 Options is cli.Cli {}
@@ -36,7 +36,7 @@ fn run_on_screen(edit game: Game) -> ui.Ending {
 
 fn main() -> u8 {
   options = cli.read<Options>("popup") catch e { return cli.report(e) }
-  var game = Game.new(options.page)
+  var game = if options.page is some(number) { Game.new(number) } else { Game.at_cover() }
   ending = run_on_screen(edit game) catch e {
     return io.report(1, "popup: can't use the terminal: {e}")
   }

@@ -106,6 +106,8 @@ pub data Page {
   spare_glue: u8,
   start: Spot,
   goal: Spot,
+  // Whether the goal is the crane, and not just the corner of the page.
+  has_crane: Bool,
 } where joints.all(joint => joint.link.first < pieces.size and joint.link.second < pieces.size)
 
 pub fn Page.terrain_at(self, spot: Spot) -> Terrain {

@@ -30,7 +30,7 @@ fn Painter.draw_terrain(edit self, board: Board) {
     }
   }
 
-  @stamp(board.page.goal, sprites.page_corner)
+  @stamp(board.page.goal, if board.page.has_crane { sprites.crane } else { sprites.page_corner })
 }
 
 fn Painter.draw_slot(edit self, board: Board, piece: Piece) {

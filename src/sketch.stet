@@ -24,6 +24,7 @@ pub data Sketch {
   pieces: List<Piece> = [],
   joints: List<JointSketch> = [],
   spare_glue: u8 = 0,
+  has_crane: Bool = false,
 }
 
 pub data JointSketch { link: Link, fixing: Fixing }
@@ -130,5 +131,6 @@ pub fn Sketch.to_page(self) -> Page {
     spare_glue: @spare_glue,
     start: find_mark(cells, '@').spot(),
     goal: find_mark(cells, '*').spot(),
+    has_crane: @has_crane,
   }
 }

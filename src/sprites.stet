@@ -94,6 +94,8 @@ pub table joint(is_pivot: Bool, fixing: Fixing) -> Sprite {
 
 pub const page_corner = Sprite { top: "»»»", bottom: "»»»", ink: black, paper: rgb(0xffd84a) }
 
+pub const crane = Sprite { top: "▚▟▞", bottom: "▝█▘", ink: rgb(0xd63c34), paper: rgb(0xffd84a) }
+
 pub const worm_head = Sprite { top: "o-o", bottom: "", ink: black, paper: worm_green }
 
 pub table worm_body(facing: Direction) -> Sprite {

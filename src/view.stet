@@ -1,16 +1,23 @@
 // What the screen shows, and what each key does.
 import extra/term_ui as ui
 import extra/tui { Frame, Key, Mods, Style }
+import ./crane
 import ./game { Game }
 import ./layout { put_wrapped, screen_columns, screen_rows }
 import ./legend
 import ./page { Direction }
 import ./spread
 
+const wing_beat = 120ms
+
 // This runs again after every key or timer, so it changes the game only inside a handler.
 pub fn show(edit game: Game) {
   ui.intercept_keys(event => event is :key(key, mods) and handle_key(edit game, key, mods))
-  ui.canvas((edit frame) => draw_centered(edit frame, game))
+
+  // The timer's only job is to make the view run again.
+  if game.stage is :ending { _ = ui.every("wings", wing_beat) }
+  time = ui.elapsed()
+  ui.canvas((edit frame) => draw_centered(edit frame, game, time))
 }
 
 table direction_of(key: Key) -> Direction? {
@@ -31,7 +38,8 @@ fn handle_key(edit game: Game, key: Key, mods: Mods) -> Bool {
 
   match game.stage {
     :reading => return handle_page_key(edit game, key, mods)
-    :help => game.open_page()
+    :cover | :help => game.open_page()
+    :ending => if key is :char('r') { game = Game.at_cover() }
   }
 
   true
@@ -56,7 +64,7 @@ fn handle_page_key(edit game: Game, key: Key, mods: Mods) -> Bool {
   true
 }
 
-fn draw_centered(edit frame: Frame, game: Game) {
+fn draw_centered(edit frame: Frame, game: Game, time: Duration) {
   if frame.columns < screen_columns or frame.rows < screen_rows {
     text = "The book needs {screen_columns} columns and {screen_rows} rows. Enlarge the window, or press q to quit."
     put_wrapped(edit frame, 0, 0, frame.columns, text, Style {})
@@ -67,6 +75,8 @@ fn draw_centered(edit frame: Frame, game: Game) {
   match game.stage {
     :reading => spread.draw_page(edit screen, game)
     :help => legend.draw_help(edit screen)
+    :cover => crane.draw_cover(edit screen)
+    :ending => crane.draw_ending(edit screen, time.ms() / wing_beat.ms())
   }
 
   frame.put_frame((frame.columns - screen_columns) / 2, (frame.rows - screen_rows) / 2, screen)

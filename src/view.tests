@@ -100,3 +100,15 @@ test "? shows the help, and the key that closes it does nothing else" {
   expect screen_after(1, "?d").contains("The Moat")
   expect game_after(1, "?d").board == Game.new(1).board
 }
+
+test "the crane ends the book, beats her wings, and r starts it again" {
+  to_crane = "wwwwddswdddsss awwwwd dsds wasd dddWas wdsswa dsWWWwaasssa aWWaassssd wddddddsd"
+  expect screen_after(8, to_crane).contains("Space: greet the crane")
+
+  var game = game_after(8, "{to_crane} "), session = ui.Session.new((80, 24))
+  first = render(edit session, edit game).text()
+  session.advance(3 * wing_beat)
+  expect first.contains("T H E   E N D") and render(edit session, edit game).text() != first
+  expect screen_after(8, "{to_crane} r").contains("open the book")
+  expect screen_after(8, "{to_crane} r ").contains("The Moat")
+}

@@ -150,6 +150,9 @@ fn describe_action(board: Board, action: Action) -> Text {
 
 // Says what Space would do.
 pub fn prompt(game: Game) -> Text? {
-  if game.board.is_finished() { return "turn the page" }
+  if game.board.is_finished() {
+    return if game.is_on_last_page() { "greet the crane" } else { "turn the page" }
+  }
+
   describe_action(game.board, try game.nearest_action())
 }
