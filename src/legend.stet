@@ -20,8 +20,8 @@ fn entries() -> List<Entry> {
       text: "A tab. Walk into it to push. Shift and an arrow, or Space, pulls it.",
     },
     Entry {
-      layers: [sprites.terrain(:hole, :front, :castle, false)],
-      text: "A hole. Space takes you through to the other side.",
+      layers: [sprites.terrain(:hole, :back, :castle, false)],
+      text: "A hole, which is dark from the front. Space takes you through it.",
     },
     Entry { layers: [part(:tower)], text: "A tower stands in your way until you slide it aside." },
     Entry { layers: [part(:bridge)], text: "Bridges and wings carry you over water and sky." },

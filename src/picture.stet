@@ -50,6 +50,12 @@ fn Painter.draw_piece(edit self, board: Board, index: Size) {
     sprite = sprites.part(part.kind, piece.axis, piece.color, is_top)
     @stamp(piece.spot_of(part, board.pose.offsets[index]), sprite)
   }
+
+  // The initial names the piece for a player who can't see its color.
+  label = piece.parts.last_where(part => part.side == @side and part.kind is not :tab | :flap)
+  if label is some(part) {
+    @stamp(piece.spot_of(part, board.pose.offsets[index]), sprites.initial(piece.color, part.kind))
+  }
 }
 
 fn Painter.draw_worm(edit self, worm: Spot, facing: Direction) {

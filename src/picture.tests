@@ -26,3 +26,8 @@ test "a pivot is only on the back" {
   expect glyphs_at(played(1, ""), :back, 4, 4) == "╭┬╮/╰┴╯"
   expect not glyphs_at(played(1, ""), :front, 4, 4).contains("╭")
 }
+
+test "a piece has its color's initial on both sides" {
+  expect glyphs_at(played(1, ""), :front, 7, 5) == "┬B┬/┴┴┴"
+  expect glyphs_at(played(1, ""), :back, 5, 7) == "▏B▕/▏ ▕"
+}

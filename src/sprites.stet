@@ -43,6 +43,13 @@ pub fn terrain(kind: Terrain, side: Side, setting: Setting, is_odd: Bool) -> Spr
   ground = ground_color(side, setting, is_odd)
   match kind {
     :paper | :loose_pivot => Sprite { top: " . ", bottom: "   ", ink: rgb(0x8f7f5f), paper: ground }
+    // Light from the front shines through, which tells a hole from the dark gaps around it.
+    :hole if side is :back => Sprite {
+      top: "▟█▙",
+      bottom: "▜█▛",
+      ink: rgb(0xfffbe0),
+      paper: ground,
+    }
     :hole => Sprite { top: "▟█▙", bottom: "▜█▛", ink: black, paper: ground }
     :wall if setting is :meadow => Sprite {
       top: "▗█▖",
@@ -83,13 +90,26 @@ pub fn part(kind: PartKind, axis: Axis, color: Color, is_top: Bool) -> Sprite {
   }
 }
 
+pub fn initial(color: Color, kind: PartKind) -> Sprite {
+  top = match color {
+    :red => " R"
+    :blue => " B"
+    :yellow => " Y"
+    :purple => " P"
+    :orange => " O"
+  }
+
+  Sprite { top, bottom: "", ink: if kind is :tower { white } else { tones(color).dark } }
+}
+
+// A pivot is brass, and a flap keeps the color of its strip.
 pub table joint(is_pivot: Bool, fixing: Fixing) -> Sprite {
   true  | :firm    => Sprite { top: "╭┬╮", bottom: "╰┴╯", ink: black, paper: brass }
-  true  | :glued   => Sprite { top: "╭●╮", bottom: "╰─╯", ink: black, paper: white }
-  true  | :unglued => Sprite { top: "╭○╮", bottom: "╰╌╯", ink: white, paper: rgb(0x6f6358) }
+  true  | :glued   => Sprite { top: "╭●╮", bottom: "╰┴╯", ink: black, paper: brass }
+  true  | :unglued => Sprite { top: "╭○╮", bottom: "╰┴╯", ink: brass, paper: rgb(0x5c4a22) }
   false | :firm    => Sprite { top: "╔═╗", bottom: "╚═╝", ink: black }
-  false | :glued   => Sprite { top: "╔●╗", bottom: "╚═╝", ink: black, paper: white }
-  false | :unglued => Sprite { top: "┌○┐", bottom: "└╌┘", ink: black }
+  false | :glued   => Sprite { top: "╔●╗", bottom: "╚═╝", ink: black }
+  false | :unglued => Sprite { top: "┌○┐", bottom: "└╌┘", ink: rgb(0x55504c) }
 }
 
 pub const page_corner = Sprite { top: "»»»", bottom: "»»»", ink: black, paper: rgb(0xffd84a) }
