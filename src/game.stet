@@ -6,6 +6,9 @@ import ./solver { Move }
 
 pub type PageNumber = Int where 1 <= it <= book.pages.size
 
+// In thirds of a step.
+pub type Lag = Int where 0 <= it <= 2
+
 // What the screen has to tell the player.
 pub type News =
   | story
@@ -24,6 +27,8 @@ pub type Game {
   pub readonly board: Board,
   pub readonly news: News = :story,
   pub readonly facing: Direction = :right,
+  // How much of the last slide is still to be shown. The board is already at its end.
+  pub readonly lag: Lag = 0,
   // The boards that `undo` goes back through, oldest first.
   past: List<Board> = [],
 }
@@ -52,6 +57,7 @@ pub fn Game.act(edit self, action: Action) {
   }
 
   @past.push(before)
+  if deed is :slid(_, _) { @lag = 2 }
 
   // A hint stays up while the worm walks to it.
   if deed is :walked and @news is :hint(_) and not @board.is_finished() { return }
@@ -77,6 +83,10 @@ pub fn Game.undo(edit self) {
 pub fn Game.restart(edit self) {
   @past.push(replace(edit @board, Board.new(book.pages[@page_number - 1])))
   @news = :restarted
+}
+
+pub fn Game.advance_slide(edit self) {
+  if @lag > 0 { @lag -= 1 }
 }
 
 pub fn Game.open_help(edit self) { @stage = :help }

@@ -1,6 +1,7 @@
 // Draws one side of a page.
 import ./board { Board }
-import ./marks { Mark }
+import ./game { Game }
+import ./marks { Mark, marks_for }
 import ./page { Direction, Part, Piece, Side, Spot, height, width }
 import ./sheet { Sheet, Sprite }
 import ./sprites
@@ -12,12 +13,13 @@ pub const cell_rows = 2
 pub const side_columns = width * cell_columns
 pub const side_rows = height * cell_rows
 
-type Painter { side: Side, sheet: Sheet }
+// `shift` moves whatever is drawn by this many columns and rows.
+type Painter { side: Side, sheet: Sheet, shift: (Int, Int) = (0, 0) }
 
 // Draws nothing if the spot is on the other side.
 fn Painter.stamp(edit self, spot: Spot, sprite: Sprite) {
   if spot.side == @side {
-    @sheet.stamp(spot.x * cell_columns, spot.y * cell_rows, sprite)
+    @sheet.stamp(spot.x * cell_columns + @shift.0, spot.y * cell_rows + @shift.1, sprite)
   }
 }
 
@@ -74,17 +76,38 @@ fn Painter.draw_marks(edit self, marks: [Mark]) {
   }
 }
 
-pub fn draw_side(board: Board, side: Side, facing: Direction, marks: [Mark]) -> Sheet {
+// Draws what follows as far behind this piece's place as it is in a slide that's being shown.
+fn Painter.trail(edit self, game: Game, piece: Size) {
+  thirds = if game.news is :did(:slid(_, steps)) { -Int(steps[piece]) * game.lag } else { 0 }
+  @shift = match game.board.page.pieces[piece].axis {
+    :horizontal => (thirds * cell_columns / 3, 0)
+    :vertical => (0, thirds * cell_rows / 3)
+  }
+}
+
+pub fn draw_side(game: Game, side: Side) -> Sheet {
+  board = game.board
   var painter = Painter { side, sheet: Sheet.new(side_columns, side_rows) }
   painter.draw_terrain(board)
   for piece in board.page.pieces { painter.draw_slot(board, piece) }
-  for index in 0..board.page.pieces.size { painter.draw_piece(board, index) }
+  for index in 0..board.page.pieces.size {
+    painter.trail(game, index)
+    painter.draw_piece(board, index)
+  }
+
   for index, joint in board.page.joints {
+    if joint.link.reverses { painter.shift = (0, 0) } else { painter.trail(game, joint.link.first) }
     sprite = sprites.joint(joint.link.reverses, board.pose.fixings[index])
     painter.stamp(board.joint_spot(index), sprite)
   }
 
-  painter.draw_marks(marks)
-  painter.draw_worm(board.pose.worm, facing)
+  painter.shift = (0, 0)
+  if game.news is :did(:slid(driver, _)) and game.lag > 0 {
+    painter.trail(game, driver)
+  } else {
+    painter.draw_marks(marks_for(board, game.news))
+  }
+
+  painter.draw_worm(board.pose.worm, game.facing)
   painter.sheet
 }

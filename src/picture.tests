@@ -1,10 +1,11 @@
 import extra/tui { Frame }
+import ./game
 import ./playing { played }
 
 // Returns the two rows of one cell, with a slash between them.
 fn glyphs_at(board: Board, side: Side, x: Size, y: Size) -> Text {
   var frame = Frame.new((cell_columns, cell_rows))
-  draw_side(board, side, :right, []).put_on(edit frame, -x * cell_columns, -y * cell_rows)
+  draw_side(game.showing(board), side).put_on(edit frame, -x * cell_columns, -y * cell_rows)
   frame.text().lines().map(line => line.pad_end(cell_columns)).join("/")
 }
 

@@ -4,7 +4,6 @@ import ./board { Pose }
 import ./book
 import ./game { Game }
 import ./layout { put_centered, put_wrapped, screen_columns }
-import ./marks { marks_for }
 import ./page { Side }
 import ./picture { side_columns, side_rows }
 import ./words
@@ -43,6 +42,5 @@ fn draw_side(edit frame: Frame, game: Game, side: Side) {
   label = if is_here { " {side.name.upper_ascii()}: you are here " } else { "{side}" }
   style = Style { reverse: is_here, dim: not is_here }
   put_centered(edit frame, column + side_columns / 2, 1, label, style)
-  marks = marks_for(game.board, game.news)
-  picture.draw_side(game.board, side, game.facing, marks).put_on(edit frame, column, 2)
+  picture.draw_side(game, side).put_on(edit frame, column, 2)
 }

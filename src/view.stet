@@ -8,11 +8,14 @@ import ./legend
 import ./page { Direction }
 import ./spread
 
+const slide_beat = 45ms
 const wing_beat = 120ms
 
 // This runs again after every key or timer, so it changes the game only inside a handler.
 pub fn show(edit game: Game) {
   ui.intercept_keys(event => event is :key(key, mods) and handle_key(edit game, key, mods))
+
+  if game.lag > 0 and ui.every("slide", slide_beat) { game.advance_slide() }
 
   // The timer's only job is to make the view run again.
   if game.stage is :ending { _ = ui.every("wings", wing_beat) }

@@ -112,3 +112,21 @@ test "the crane ends the book, beats her wings, and r starts it again" {
   expect screen_after(8, "{to_crane} r").contains("open the book")
   expect screen_after(8, "{to_crane} r ").contains("The Moat")
 }
+
+// Returns the column in which this text starts on this row of the screen.
+fn column_of(frame: Frame, row: Size, text: Str) -> Int {
+  frame.text().lines()[row].cut_text(text).0.char_count()
+}
+
+test "a slide is shown a third at a time, in step on both sides" {
+  var game = Game.new(4), session = ui.Session.new((80, 24))
+  session.send_keys("wddddddddA")
+  for thirds in 1..=3 {
+    frame = render(edit session, edit game)
+    expect column_of(frame, 12, "┬B┬") == 4 * 3 + thirds
+    expect column_of(frame, 12, "▔▔▔") == 41 + 2 * 3 + thirds
+    session.advance(slide_beat)
+  }
+
+  expect game.lag == 0
+}
