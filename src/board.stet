@@ -121,6 +121,15 @@ pub fn Board.tab_toward(self, direction: Direction) -> Size? {
   if cover.kind is :tab { cover.piece } else { none }
 }
 
+// Returns the piece whose tab this action would move, and which way.
+fn Board.grip(self, action: Action) -> (Size, Direction)? {
+  match action {
+    :walk(direction) => (try @tab_toward(direction), direction)
+    :pull(direction) => (try @tab_toward(direction.opposite), direction)
+    :crawl | :reglue => none
+  }
+}
+
 // Does what's asked, or fails with a Refusal.
 pub fn Board.act(edit self, action: Action) -> Deed {
   claim if fails { identical(self, old self) }
@@ -142,10 +151,28 @@ pub fn Board.act(edit self, action: Action) -> Deed {
       and is_real(jam, @page, @pose.offsets, @pose.fixings, driver, direction.step)
   }
 
+  // A tab that's moved along its slot always drives its own piece, unless there's a true reason why
+  // it can't.
+  claim if old @grip(action) is some((piece, direction))
+      and @page.pieces[piece].axis == direction.axis {
+    (succeeds
+        and result is :slid(driver, _)
+        and driver == piece
+        and @pose.fixings == old @pose.fixings
+        and @pose.worm == (old @pose.worm).toward(direction))
+      or (fails Refusal(:jammed(driver, _)) and driver == piece)
+      or (fails Refusal(:no_footing(spot, steps))
+        and spot == @pose.worm.toward(direction)
+        and is_forced(@page, @pose.fixings, piece, direction.step, steps)
+        and any after: List<Offset> {
+          is_moved_by(@pose.offsets, steps, after) and not is_safe(@page, after, spot)
+        })
+  }
+
+  if @grip(action) is some((driver, direction)) { return @drive(driver, direction) }
   match action {
-    :walk(direction) if @tab_toward(direction) is some(driver) => @drive(driver, direction)
     :walk(direction) => @walk(direction)
-    :pull(direction) => @drive(@tab_toward(direction.opposite) else fail Refusal.no_tab, direction)
+    :pull(_) => fail Refusal.no_tab
     :crawl => @crawl()
     :reglue => @reglue()
   }

@@ -107,3 +107,12 @@ test "a mechanism that fights itself moves once the loop is peeled open" {
   expect board.act(:walk(:down)) fails :jammed(0, Jam { cause: :pulled_both_ways(1), .. })
   expect played(5, "{to_flap}gaaosds").pose.offsets == [1, -1, 0]
 }
+
+test "a pull that would back the worm off a ledge moves nothing" {
+  var ledge = copy book.pages[1]
+  ledge.start = Spot { side: :back, x: 6, y: 6 }
+  ledge.terrain[(9 + 7) * 13 + 6] = :gap
+  var board = Board.new(ledge)
+  expect board.act(:pull(:down)) fails :no_footing(Spot { x: 6, y: 7, .. }, [1, -1])
+  expect board.pose.offsets == [0, 0]
+}
