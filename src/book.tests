@@ -1,25 +1,8 @@
 // These tests visit every position that a player can reach on every page.
-import ./board { Action, Board, Deed, Pose }
+import ./board { Action, Board, Deed }
 import ./page { Side, Spot, height, width }
+import ./playing { reachable }
 import ./solver { all_actions, solve }
-
-fn reachable(page: Page) -> List<Board> {
-  var boards: List<Board> = [Board.new(page)], seen = Set<Pose>(), at = 0
-  seen.add(boards[0].pose)
-  while at < boards.size {
-    for action in all_actions {
-      var next = copy boards[at]
-      _ = next.act(action) catch _ { continue }
-      if seen.has(next.pose) { continue }
-      seen.add(next.pose)
-      boards.push(next)
-    }
-
-    at += 1
-  }
-
-  boards
-}
 
 fn reverse_of(action: Action, deed: Deed) -> Action {
   match action {

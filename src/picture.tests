@@ -1,6 +1,7 @@
 import extra/tui { Frame }
+import ./book
 import ./game
-import ./playing { played }
+import ./playing { played, reachable }
 
 // Returns the two rows of one cell, with a slash between them.
 fn glyphs_at(board: Board, side: Side, x: Size, y: Size) -> Text {
@@ -31,4 +32,37 @@ test "a pivot is only on the back" {
 test "a piece has its color's initial on both sides" {
   expect glyphs_at(played(1, ""), :front, 7, 5) == "┬B┬/┴┴┴"
   expect glyphs_at(played(1, ""), :back, 5, 7) == "▏B▕/▏ ▕"
+}
+
+// Returns the column and row at which this letter is drawn.
+fn find_letter(board: Board, side: Side, letter: Str) -> (Int, Int)? {
+  var frame = Frame.new((side_columns, side_rows))
+  draw_side(game.showing(board), side).put_on(edit frame, 0, 0)
+  for row, line in frame.text().lines() {
+    if line.cut_text(letter) is (before, some(_)) { return (before.char_count(), row) }
+  }
+
+  none
+}
+
+test "scenery and its strip are always drawn the same distance apart" {
+  set_time_limit(120s)
+  page = book.pages[each(0..book.pages.size)]
+  var seen = Set<List<Int>>(), distances = Map<Text, (Int, Int)>()
+  for board in reachable(page) {
+    offsets = board.pose.offsets.map(offset => Int(offset))
+    if seen.has(offsets) { continue }
+    seen.add(offsets)
+
+    for piece in page.pieces {
+      // The worm may hide a letter, and a tab has none.
+      letter = piece.color.name[..1].upper_ascii()
+      front = find_letter(board, :front, letter) else continue
+      back = find_letter(board, :back, letter) else continue
+      distance = (front.0 - back.0, front.1 - back.1)
+      expect distances.get_or_insert(letter, distance) == distance
+    }
+  }
+
+  expect distances.size == page.pieces.count(piece => piece.scenery is not :tab | :strip)
 }

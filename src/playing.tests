@@ -1,6 +1,8 @@
 // Helpers for the tests of several modules.
-import ./board { Action, Board }
+import ./board { Action, Board, Pose }
 import ./book
+import ./page { Page }
+import ./solver { all_actions }
 
 // Walks and pulls are the game's own keys, o is for a hole, and g is for glue.
 table action_of(letter: Char) -> Action {
@@ -25,4 +27,23 @@ pub fn played(page_number: Size, letters: Str) -> Board {
   }
 
   board
+}
+
+// Returns every position that a player can reach on this page.
+pub fn reachable(page: Page) -> List<Board> {
+  var boards: List<Board> = [Board.new(page)], seen = Set<Pose>(), at = 0
+  seen.add(boards[0].pose)
+  while at < boards.size {
+    for action in all_actions {
+      var next = copy boards[at]
+      _ = next.act(action) catch _ { continue }
+      if seen.has(next.pose) { continue }
+      seen.add(next.pose)
+      boards.push(next)
+    }
+
+    at += 1
+  }
+
+  boards
 }

@@ -130,3 +130,14 @@ test "a slide is shown a third at a time, in step on both sides" {
 
   expect game.lag == 0
 }
+
+test "whatever is typed, undoing it all gives back the page" (
+  page_number: PageNumber,
+  choices: List<u8>,
+) {
+  keys = "wasdwasdWASD ur"
+  var text = ""
+  for choice in choices { text.push(keys[choice % keys.size]) }
+  game = game_after(page_number, text + "u".repeat(text.size))
+  expect game.board == Game.new(game.page_number).board
+}
