@@ -4,7 +4,8 @@ import ./book
 import ./page { Direction }
 import ./solver { Move }
 
-pub type PageNumber = Int where 1 <= it <= book.pages.size
+pub type PageNumber = Int
+  where 1 <= it <= book.pages.size, "must be a page of the book, from 1 to 8"
 
 // In thirds of a step.
 pub type Lag = Int where 0 <= it <= 2

@@ -2,6 +2,7 @@
 import sockets { FakeSignals }
 import system { FakeEnv, FakeLog, FakeStdin, FakeStdout }
 import unix { FakeTerminal }
+import ./book
 
 with Env = FakeEnv.new(),
   Log = FakeLog.new(),
@@ -35,4 +36,16 @@ test "the terminal is put back after SIGTERM" {
 test "it says so if there's no terminal" {
   Terminal.attached = false
   expect main() == 1 and Log.lines.any(line => line.contains("can't use the terminal"))
+}
+
+test "--page opens the book at a page" {
+  run_as_written()
+  Env.arguments = ["--page", "8"]
+  Stdin.after(1s, "q")
+  expect main() == 0 and Stdout.out.contains("Crane") and not Stdout.out.contains("bookworm")
+}
+
+test "--page refuses a page that the book doesn't have" {
+  Env.arguments = ["--page", each("0", "9")]
+  expect main() == 2 and Log.lines.any(line => line.contains("from 1 to {book.pages.size}"))
 }
