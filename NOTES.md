@@ -14,3 +14,17 @@
 4. Pieces never overlap or leave their slots, and I'm never crushed or left with nothing underfoot.
 5. I never lose glue, and never get more than the page gave me.
 6. Whatever I've done, I can still reach the crane.
+
+## Other rules
+- Bridges, wings, strips, flaps and loose pivots can be walked on. Towers, tabs and firm pivots can't.
+- The worm moves one step with the tab that it pushes or pulls, so it rides a piece that it stands
+  on. If it would have nowhere to stand afterward, nothing moves.
+- A piece is blocked by the end of its slot, a wall, a pivot, the page's edge, or another piece on
+  the same side. If there are several reasons for a jam, one is shown.
+- A hole is closed while a piece lies across it on either side.
+- A loose joint takes one dab of glue, and only while it touches both of its strips. Peeling it
+  gives the dab back. Glue stays on its own page.
+- Space prefers the goal, then a hole, then a joint, then a tab.
+- Undo goes back as far as the opening of the page, and takes back a restart too.
+- A hint is the next push, pull, crawl or use of glue on the way that takes the fewest keys.
+- In a window that's too small, a notice takes the book's place. The keys still work.

@@ -141,3 +141,8 @@ test "whatever is typed, undoing it all gives back the page" (
   game = game_after(page_number, text + "u".repeat(text.size))
   expect game.board == Game.new(game.page_number).board
 }
+
+test "a piece that's in the way is named, with the side that it's on" {
+  screen = screen_after(7, "dd wwwdddaasss ddddwwwwa waDssDddddWW")
+  expect screen.contains("the yellow strip would run into the blue strip, on the back.")
+}
