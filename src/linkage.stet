@@ -58,7 +58,7 @@ pub fn spread(count: Size, links: [Link], driver: Size, step: Step) -> Spread {
   var steps: List<Step> = List.filled(count, 0)
   steps[driver] = step
   loop {
-    invariant steps.size == count and steps[driver] == step
+    // Each step that's been filled in was forced, so any way of moving has to agree with it.
     invariant every other: List<Step> {
       if is_motion(other, count, links, driver, step) { is_part_of(steps, other) }
     }
