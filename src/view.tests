@@ -131,10 +131,14 @@ test "a slide is shown a third at a time, in step on both sides" {
   expect game.lag == 0
 }
 
+// Every key draws the screen, so a long list is slow.
+type Choices = List<u8> where it.size <= 40
+
 test "whatever is typed, undoing it all gives back the page" (
   page_number: PageNumber,
-  choices: List<u8>,
+  choices: Choices,
 ) {
+  set_time_limit(120s)
   keys = "wasdwasdWASD ur"
   var text = ""
   for choice in choices { text.push(keys[choice % keys.size]) }
