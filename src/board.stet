@@ -1,6 +1,8 @@
 // A page in play: where its pieces and the worm are, and what the worm can do there.
 import ./linkage { Step }
-import ./mechanism { Jam, covers, is_clear, is_forced, is_moved_by, is_real }
+import ./mechanism {
+  Jam, covers, is_clear, is_forced, is_moved_by, is_real, passes_through_nothing,
+}
 import ./page { Cover, Direction, Fixing, Offset, Page, Spot }
 
 // All that can change on a page.
@@ -141,6 +143,7 @@ pub fn Board.act(edit self, action: Action) -> Deed {
       action is :walk(direction) | :pull(direction)
         and is_forced(@page, @pose.fixings, driver, direction.step, steps)
         and is_moved_by(old @pose.offsets, steps, @pose.offsets)
+        and passes_through_nothing(@page, old @pose.offsets, @pose.offsets)
     } else {
       @pose.offsets == old @pose.offsets
     }

@@ -73,6 +73,32 @@ pub spec fn is_clear(page: Page, offsets: [Offset]) -> Bool {
   }
 }
 
+// Whether no part of one piece ends where a part of the other began, while that one ends where it
+// began. As pieces move one step at most, that's the only way for them to pass through each other.
+spec fn do_not_swap(piece: Piece, travel: Travel, other: Piece, other_travel: Travel) -> Bool {
+  every part in piece.parts {
+    every other_part in other.parts {
+      piece.spot_of(part, travel.to) != other.spot_of(other_part, other_travel.from)
+        or other.spot_of(other_part, other_travel.to) != piece.spot_of(part, travel.from)
+    }
+  }
+}
+
+// Whether no piece that moves passes through another one, on either side of the page.
+pub spec fn passes_through_nothing(page: Page, before: [Offset], after: [Offset]) -> Bool {
+  before.size == page.pieces.size and after.size == page.pieces.size and every i in 0..after.size {
+    after[i] == before[i] or every j in 0..after.size {
+      i == j
+        or do_not_swap(
+          page.pieces[i],
+          Travel { from: before[i], to: after[i] },
+          page.pieces[j],
+          Travel { from: before[j], to: after[j] },
+        )
+    }
+  }
+}
+
 // Whether a part of `piece` arrives at `spot` together with a part of `other`, or by swapping
 // places with one.
 spec fn meet_at(
@@ -210,6 +236,7 @@ fn find_crash(piece: Piece, travel: Travel, other: Piece, other_travel: Travel) 
     meet_at(spot, piece, travel, other, other_travel)
   } else {
     are_apart(piece, travel.to, other, other_travel.to)
+      and do_not_swap(piece, travel, other, other_travel)
   }
 
   for part in piece.parts {
@@ -229,6 +256,7 @@ fn find_crash(piece: Piece, travel: Travel, other: Piece, other_travel: Travel) 
 fn find_block(page: Page, before: [Offset], after: [Offset]) -> Cause? {
   require before.size == page.pieces.size and after.size == page.pieces.size
   claim if result is some(cause) { is_in_the_way(page, before, after, cause) }
+  claim if result is none { passes_through_nothing(page, before, after) }
   claim if result is none {
     every i in 0..after.size {
       after[i] == before[i]
@@ -260,6 +288,7 @@ pub fn slide(page: Page, offsets: [Offset], fixings: [Fixing], driver: Size, ste
   claim if succeeds {
     is_forced(page, fixings, driver, step, result.steps)
       and is_moved_by(offsets, result.steps, result.offsets)
+      and passes_through_nothing(page, offsets, result.offsets)
   }
 
   claim if succeeds and is_clear(page, offsets) { is_clear(page, result.offsets) }

@@ -1,3 +1,4 @@
+import ./page { Axis, Part, Side }
 import ./sketch { Sketch, flap, piece, pivot }
 
 // The pieces a, b and c have bridges on one row of the front, and d has a tower below that row.
@@ -62,6 +63,19 @@ test "a piece of another mechanism stops the pull" {
 
 test "two pieces can't swap places" {
   expect slide(workshop, [0, 0, 0, 0], pivots, 0, 1) fails Jam { cause: :hits_piece(0, 1, _), .. }
+}
+
+test "two pieces can't swap places on either side, along either axis" {
+  side = each(Side.all)
+  (axis, x, y) = each((Axis.horizontal, 10, 7), (Axis.vertical, 9, 8))
+  var page = copy workshop
+  page.pieces[0].parts = [Part { kind: :strip, side, x: 9, y: 7 }]
+  page.pieces[1].parts = [Part { kind: :strip, side, x, y }]
+  for edit piece in page.pieces { piece.axis = axis }
+  expect slide(page, [0, 0, 0, 0], [:glued, :unglued, :unglued], 0, 1) fails Jam {
+    cause: :hits_piece(0, 1, spot),
+    ..,
+  } and spot == Spot { side, x, y }
 }
 
 test "a pivot and a flap between the same pieces pull both ways" {
