@@ -33,6 +33,33 @@ pub spec fn is_part_of(steps: [Step], other: [Step]) -> Bool {
   steps.size == other.size and every i in 0..steps.size { steps[i] == 0 or steps[i] == other[i] }
 }
 
+// Whether this link moves in `steps`, with both of its pieces going the way that it demands.
+pub spec fn carries(steps: [Step], link: Link) -> Bool {
+  obeys(steps, link) and steps[link.first] != 0
+}
+
+// Whether both of this link's pieces move in `steps`, in ways that it forbids.
+pub spec fn is_torn(steps: [Step], link: Link) -> Bool {
+  link.first < steps.size
+    and link.second < steps.size
+    and steps[link.first] != 0
+    and steps[link.second] != 0
+    and not obeys(steps, link)
+}
+
+// Whether each step in `steps` follows from the driver's, by just the links that carry the pull.
+// Unlike being part of every motion, this still says something if there's no way to move.
+pub spec fn comes_from_driver(steps: [Step], links: [Link], driver: Size, step: Step) -> Bool {
+  every other: List<Step> {
+    if other.size == steps.size
+        and driver < other.size
+        and other[driver] == step
+        and every link in links { not carries(steps, link) or obeys(other, link) } {
+      is_part_of(steps, other)
+    }
+  }
+}
+
 fn Link.pass_on(self, step: Step) -> Step {
   if @reverses { -step } else { step }
 }
@@ -44,9 +71,8 @@ pub fn spread(count: Size, links: [Link], driver: Size, step: Step) -> Spread {
   claim terminates
   claim result.steps.size == count and result.steps[driver] == step
   claim if result.conflict is none { is_motion(result.steps, count, links, driver, step) }
-  claim if result.conflict is some(at) {
-    at < links.size and result.steps[links[at].second] != 0 and result.steps[links[at].first] != 0
-  }
+  claim if result.conflict is some(at) { at < links.size and is_torn(result.steps, links[at]) }
+  claim comes_from_driver(result.steps, links, driver, step)
 
   // No piece moves unless it has to, and a conflict is reported only if there's no way to move.
   claim every other: List<Step> {
@@ -63,6 +89,7 @@ pub fn spread(count: Size, links: [Link], driver: Size, step: Step) -> Spread {
       if is_motion(other, count, links, driver, step) { is_part_of(steps, other) }
     }
 
+    invariant comes_from_driver(steps, links, driver, step)
     decreases steps.count(each => each == 0)
 
     strained = links.find_where(link => steps[link.second] != link.pass_on(steps[link.first]))

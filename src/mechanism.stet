@@ -1,5 +1,5 @@
 // Slides a page's pieces, all of them or none.
-import ./linkage { Link, Step, is_part_of, obeys }
+import ./linkage { Link, Step, carries, is_part_of, is_torn, obeys }
 import ./page { Fixing, Offset, Page, Piece, Spot }
 
 // Why a mechanism can't move. Pieces and joints are named by their positions in the page's lists.
@@ -42,6 +42,34 @@ pub spec fn is_forced(
   suits_joints(page, fixings, driver, step, steps) and every other: List<Step> {
     if suits_joints(page, fixings, driver, step, other) { is_part_of(steps, other) }
   }
+}
+
+// Whether `steps` is how a pull on the driver reaches both pieces of the joint `at`, along other
+// joints that hold, and then that joint holds too and demands the opposite.
+spec fn is_fought_over(
+  page: Page,
+  fixings: [Fixing],
+  driver: Size,
+  step: Step,
+  steps: [Step],
+  at: Size,
+) -> Bool {
+  steps.size == page.pieces.size
+    and fixings.size == page.joints.size
+    and driver < steps.size
+    and steps[driver] == step
+    and at < fixings.size
+    and fixings[at] is not :unglued
+    and is_torn(steps, page.joints[at].link)
+    and every other: List<Step> {
+      if other.size == steps.size and other[driver] == step and every k in 0..fixings.size {
+        fixings[k] is :unglued
+          or not carries(steps, page.joints[k].link)
+          or obeys(other, page.joints[k].link)
+      } {
+        is_part_of(steps, other)
+      }
+    }
 }
 
 pub spec fn covers(piece: Piece, offset: Offset, spot: Spot) -> Bool {
@@ -149,8 +177,7 @@ pub spec fn is_real(
   step: Step,
 ) -> Bool {
   if jam.cause is :pulled_both_ways(at) {
-    return at < fixings.size
-      and fixings[at] is not :unglued
+    return is_fought_over(page, fixings, driver, step, jam.steps, at)
       and every steps: List<Step> { not suits_joints(page, fixings, driver, step, steps) }
   }
 
@@ -182,8 +209,7 @@ fn follow_joints(page: Page, fixings: [Fixing], driver: Size, step: Step) -> Lis
   claim if succeeds { is_forced(page, fixings, driver, step, result) }
   claim if fails Jam(jam) {
     jam.cause is :pulled_both_ways(at)
-      and at < fixings.size
-      and fixings[at] is not :unglued
+      and is_fought_over(page, fixings, driver, step, jam.steps, at)
       and every steps: List<Step> { not suits_joints(page, fixings, driver, step, steps) }
   }
 

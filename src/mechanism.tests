@@ -84,3 +84,15 @@ test "a pivot and a flap between the same pieces pull both ways" {
     ..,
   }
 }
+
+test "the joint that's blamed is in the loop, and not elsewhere or on the way to it" {
+  elsewhere = pivot('c', 'd')
+  on_the_way = pivot('c', 'a')
+  (first, driver) = each((elsewhere, 0), (on_the_way, 2))
+  var page = copy workshop
+  for at, joint in [first, flap('a', 'b'), pivot('a', 'b')] { page.joints[at].link = joint.link }
+  expect slide(page, [0, 0, 0, 0], [:firm, :firm, :firm], driver, 1) fails Jam {
+    cause: :pulled_both_ways(2),
+    ..,
+  }
+}
