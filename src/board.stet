@@ -117,10 +117,36 @@ pub fn Board.touches(self, joint: Size, piece: Size) -> Bool {
   Direction.all.any(direction => @cover_at(spot.toward(direction))?.piece == piece)
 }
 
+spec fn Board.has_tab_at(self, piece: Size, spot: Spot) -> Bool {
+  piece < @page.pieces.size and any part in @page.pieces[piece].parts {
+    part.kind is :tab and @page.pieces[piece].spot_of(part, @pose.offsets[piece]) == spot
+  }
+}
+
+// Whether this action walks into this piece's tab, or backs away from it with a pull.
+spec fn Board.grips(self, action: Action, piece: Size) -> Bool {
+  match action {
+    :walk(direction) => @has_tab_at(piece, @pose.worm.toward(direction))
+    :pull(direction) => @has_tab_at(piece, @pose.worm.toward(direction.opposite))
+    :crawl | :reglue => false
+  }
+}
+
 // Returns the piece whose tab is next to the worm in this direction.
 pub fn Board.tab_toward(self, direction: Direction) -> Size? {
-  cover = try @cover_at(@pose.worm.toward(direction))
-  if cover.kind is :tab { cover.piece } else { none }
+  claim if result is some(piece) { @has_tab_at(piece, @pose.worm.toward(direction)) }
+  claim every piece in 0..@page.pieces.size {
+    if @has_tab_at(piece, @pose.worm.toward(direction)) { result == piece }
+  }
+
+  spot = @pose.worm.toward(direction)
+  for at, piece in @page.pieces {
+    for part in piece.parts {
+      if part.kind is :tab and piece.spot_of(part, @pose.offsets[at]) == spot { return at }
+    }
+  }
+
+  none
 }
 
 // Returns the piece whose tab this action would move, and which way.
@@ -137,10 +163,13 @@ pub fn Board.act(edit self, action: Action) -> Deed {
   claim if fails { identical(self, old self) }
   claim identical(@page, old @page)
 
-  // Pieces move only when a tab does, and then just as the joints demand.
+  // Pieces move only when the worm grips a tab and moves it along its slot, and then just as the
+  // joints demand.
   claim if succeeds {
     if result is :slid(driver, steps) {
       action is :walk(direction) | :pull(direction)
+        and (old self).grips(action, driver)
+        and @page.pieces[driver].axis == direction.axis
         and is_forced(@page, @pose.fixings, driver, direction.step, steps)
         and is_moved_by(old @pose.offsets, steps, @pose.offsets)
         and passes_through_nothing(@page, old @pose.offsets, @pose.offsets)
@@ -151,25 +180,32 @@ pub fn Board.act(edit self, action: Action) -> Deed {
 
   claim if fails Refusal(:jammed(driver, jam)) {
     action is :walk(direction) | :pull(direction)
+      and @grips(action, driver)
+      and @page.pieces[driver].axis == direction.axis
       and is_real(jam, @page, @pose.offsets, @pose.fixings, driver, direction.step)
   }
 
   // A tab that's moved along its slot always drives its own piece, unless there's a true reason why
-  // it can't.
-  claim if old @grip(action) is some((piece, direction))
-      and @page.pieces[piece].axis == direction.axis {
-    (succeeds
-        and result is :slid(driver, _)
-        and driver == piece
-        and @pose.fixings == old @pose.fixings
-        and @pose.worm == (old @pose.worm).toward(direction))
-      or (fails Refusal(:jammed(driver, _)) and driver == piece)
-      or (fails Refusal(:no_footing(spot, steps))
-        and spot == @pose.worm.toward(direction)
-        and is_forced(@page, @pose.fixings, piece, direction.step, steps)
-        and any after: List<Offset> {
-          is_moved_by(@pose.offsets, steps, after) and not is_safe(@page, after, spot)
-        })
+  // it can't. A tab never moves across its slot.
+  claim every piece in 0..@page.pieces.size {
+    if (old self).grips(action, piece) and action is :walk(direction) | :pull(direction) {
+      if @page.pieces[piece].axis != direction.axis {
+        fails Refusal(:across_slot(driver)) and driver == piece
+      } else {
+        (succeeds
+            and result is :slid(driver, _)
+            and driver == piece
+            and @pose.fixings == old @pose.fixings
+            and @pose.worm == (old @pose.worm).toward(direction))
+          or (fails Refusal(:jammed(driver, _)) and driver == piece)
+          or (fails Refusal(:no_footing(spot, steps))
+            and spot == @pose.worm.toward(direction)
+            and is_forced(@page, @pose.fixings, piece, direction.step, steps)
+            and any after: List<Offset> {
+              is_moved_by(@pose.offsets, steps, after) and not is_safe(@page, after, spot)
+            })
+      }
+    }
   }
 
   if @grip(action) is some((driver, direction)) { return @drive(driver, direction) }

@@ -35,6 +35,14 @@ test "a tab doesn't move across its slot" {
   expect board.act(each(:walk(:right), :pull(:left))) fails :across_slot(0)
 }
 
+test "a tab is gripped even if a strip of its own piece lies on the same cell" {
+  var page = copy book.pages[0]
+  page.pieces[0].parts.insert(0, Part { kind: :strip, side: :front, x: 3, y: 2 })
+  page.start = front(3, 1)
+  var board = Board.new(page)
+  expect board.act(:walk(:down)) == :slid(0, [1, -1])
+}
+
 test "a jam leaves everything where it was" {
   var board = played(1, "{to_tab}sss")
   before = board.pose
