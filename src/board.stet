@@ -1,9 +1,11 @@
 // A page in play: where its pieces and the worm are, and what the worm can do there.
+part outcomes
+
 import ./linkage { Step }
 import ./mechanism {
   Jam, covers, is_clear, is_forced, is_moved_by, is_real, passes_through_nothing,
 }
-import ./page { Cover, Direction, Fixing, Offset, Page, Spot }
+import ./page { Cover, Direction, Fixing, Offset, Page, Part, Side, Spot }
 
 // All that can change on a page.
 pub data Pose { offsets: List<Offset>, fixings: List<Fixing>, worm: Spot, glue: Size }
@@ -97,6 +99,16 @@ pub fn Board.cover_at(self, spot: Spot) -> Cover? { @page.cover_at(@pose.offsets
 
 // Returns where this joint is now. A flap travels with its piece.
 pub fn Board.joint_spot(self, index: Size) -> Spot {
+  // A pivot stays where it's pinned, and a flap stays on its own cell of its piece.
+  claim if @page.joints.get(index) is some(joint) {
+    owner = joint.link.first
+    cell = Part { kind: :flap, side: :back, x: joint.x, y: joint.y }
+    result == @page.pieces[owner].spot_of(
+      cell,
+      if joint.link.reverses { 0 } else { @pose.offsets[owner] },
+    )
+  }
+
   joint = @page.joints[index]
   spot = Spot { side: :back, x: joint.x, y: joint.y }
   if joint.link.reverses { return spot }
@@ -113,23 +125,10 @@ pub fn Board.loose_joint_underfoot(self) -> Size? {
 
 // Whether this piece lies next to this joint.
 pub fn Board.touches(self, joint: Size, piece: Size) -> Bool {
+  claim result == @is_beside(piece, @joint_spot(joint))
+
   spot = @joint_spot(joint)
   Direction.all.any(direction => @cover_at(spot.toward(direction))?.piece == piece)
-}
-
-spec fn Board.has_tab_at(self, piece: Size, spot: Spot) -> Bool {
-  piece < @page.pieces.size and any part in @page.pieces[piece].parts {
-    part.kind is :tab and @page.pieces[piece].spot_of(part, @pose.offsets[piece]) == spot
-  }
-}
-
-// Whether this action walks into this piece's tab, or backs away from it with a pull.
-spec fn Board.grips(self, action: Action, piece: Size) -> Bool {
-  match action {
-    :walk(direction) => @has_tab_at(piece, @pose.worm.toward(direction))
-    :pull(direction) => @has_tab_at(piece, @pose.worm.toward(direction.opposite))
-    :crawl | :reglue => false
-  }
 }
 
 // Returns the piece whose tab is next to the worm in this direction.
@@ -163,48 +162,17 @@ pub fn Board.act(edit self, action: Action) -> Deed {
   claim if fails { identical(self, old self) }
   claim identical(@page, old @page)
 
-  // Pieces move only when the worm grips a tab and moves it along its slot, and then just as the
-  // joints demand.
-  claim if succeeds {
-    if result is :slid(driver, steps) {
-      action is :walk(direction) | :pull(direction)
-        and (old self).grips(action, driver)
-        and @page.pieces[driver].axis == direction.axis
-        and is_forced(@page, @pose.fixings, driver, direction.step, steps)
-        and is_moved_by(old @pose.offsets, steps, @pose.offsets)
-        and passes_through_nothing(@page, old @pose.offsets, @pose.offsets)
-    } else {
-      @pose.offsets == old @pose.offsets
-    }
-  }
+  // What's reported is what happened, and an action is refused only for a reason that's true.
+  claim if succeeds { (old self).leads_to(@pose, action, result) }
+  claim if fails Refusal(refusal) { @has_reason(action, refusal) }
 
-  claim if fails Refusal(:jammed(driver, jam)) {
-    action is :walk(direction) | :pull(direction)
-      and @grips(action, driver)
-      and @page.pieces[driver].axis == direction.axis
-      and is_real(jam, @page, @pose.offsets, @pose.fixings, driver, direction.step)
-  }
-
-  // A tab that's moved along its slot always drives its own piece, unless there's a true reason why
-  // it can't. A tab never moves across its slot.
+  // A tab that's moved along its slot always drives its own piece, unless there's a jam or the worm
+  // would have nowhere to stand.
   claim every piece in 0..@page.pieces.size {
-    if (old self).grips(action, piece) and action is :walk(direction) | :pull(direction) {
-      if @page.pieces[piece].axis != direction.axis {
-        fails Refusal(:across_slot(driver)) and driver == piece
-      } else {
-        (succeeds
-            and result is :slid(driver, _)
-            and driver == piece
-            and @pose.fixings == old @pose.fixings
-            and @pose.worm == (old @pose.worm).toward(direction))
-          or (fails Refusal(:jammed(driver, _)) and driver == piece)
-          or (fails Refusal(:no_footing(spot, steps))
-            and spot == @pose.worm.toward(direction)
-            and is_forced(@page, @pose.fixings, piece, direction.step, steps)
-            and any after: List<Offset> {
-              is_moved_by(@pose.offsets, steps, after) and not is_safe(@page, after, spot)
-            })
-      }
+    if (old self).grips_along_slot(action, piece) {
+      (succeeds and result is :slid(driver, _) and driver == piece)
+        or (fails Refusal(:jammed(driver, _)) and driver == piece)
+        or fails Refusal(:no_footing(_, _))
     }
   }
 

@@ -1,5 +1,4 @@
 import ./book
-import ./page { Part, Side }
 import ./playing { played }
 
 fn front(x: Int, y: Int) -> Spot { Spot { side: :front, x, y } }
