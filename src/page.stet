@@ -24,12 +24,22 @@ pub table Direction | axis: Axis  | step: Step | opposite: Direction {
   right             | :horizontal | 1          | :left
 }
 
+// The rules and their claims both read the tables in this file, so a slip in one would get past the
+// other proofs. The claims below each table say it again in other words.
+claim every side: Side { side.other != side }
+
+claim every direction: Direction {
+  direction.opposite.axis == direction.axis and direction.opposite.step == -direction.step
+}
+
 pub table Direction.along(axis: Axis, step: Step) -> Direction {
   :vertical   | -1 => :up
   :vertical   | _  => :down
   :horizontal | -1 => :left
   :horizontal | _  => :right
 }
+
+claim every direction: Direction { Direction.along(direction.axis, direction.step) == direction }
 
 // A cell on one side of the page, or beyond its edge. The back isn't mirrored, so the same x and y
 // name both faces of one bit of paper.
@@ -42,7 +52,16 @@ pub fn Spot.moved(self, axis: Axis, distance: Int) -> Spot {
   }
 }
 
-pub fn Spot.toward(self, direction: Direction) -> Spot { @moved(direction.axis, direction.step) }
+pub fn Spot.toward(self, direction: Direction) -> Spot {
+  claim result.side == @side and match direction {
+    :up => result.x == @x and result.y == @y - 1
+    :down => result.x == @x and result.y == @y + 1
+    :left => result.x == @x - 1 and result.y == @y
+    :right => result.x == @x + 1 and result.y == @y
+  }
+
+  @moved(direction.axis, direction.step)
+}
 
 pub table Terrain | has_footing: Bool | stops_pieces: Bool {
   paper           | true              | false
@@ -54,6 +73,11 @@ pub table Terrain | has_footing: Bool | stops_pieces: Bool {
   edge            | false             | true
 }
 
+claim every terrain: Terrain {
+  terrain.has_footing == (terrain is :paper | :hole | :loose_pivot)
+    and terrain.stops_pieces == (terrain is :wall | :firm_pivot | :loose_pivot | :edge)
+}
+
 pub table PartKind | has_footing: Bool {
   tower            | false
   bridge           | true
@@ -62,6 +86,8 @@ pub table PartKind | has_footing: Bool {
   strip            | true
   flap             | true
 }
+
+claim every kind: PartKind { kind.has_footing == (kind is not :tower | :tab) }
 
 // One cell of a piece, where the page starts it.
 pub data Part { kind: PartKind, side: Side, x: Column, y: Row }
@@ -81,6 +107,12 @@ pub data Piece {
 }
 
 pub fn Piece.spot_of(self, part: Part, offset: Offset) -> Spot {
+  // Every part goes the whole offset along the piece's axis, whatever it is and whichever side it's
+  // on. So scenery and its strip never drift apart.
+  claim result.side == part.side
+  claim result.x - part.x == if @axis is :horizontal { offset } else { 0 }
+  claim result.y - part.y == if @axis is :vertical { offset } else { 0 }
+
   Spot { side: part.side, x: part.x, y: part.y }.moved(@axis, offset)
 }
 
@@ -111,6 +143,8 @@ pub data Page {
 } where joints.all(joint => joint.link.first < pieces.size and joint.link.second < pieces.size)
 
 pub fn Page.terrain_at(self, spot: Spot) -> Terrain {
+  claim if spot.x < 0 or spot.x >= width or spot.y < 0 or spot.y >= height { result is :edge }
+
   if not (0 <= spot.x < width and 0 <= spot.y < height) { return :edge }
   @terrain[(Int(spot.side) * height + spot.y) * width + spot.x]
 }
