@@ -77,7 +77,17 @@ fn can_stand(page: Page, offsets: [Offset], spot: Spot) -> Bool {
   has_footing
 }
 
+// Whether everything is where the page starts it.
+pub spec fn Board.is_as_found(self) -> Bool {
+  @pose.worm == @page.start
+    and @pose.glue == @page.spare_glue
+    and @pose.fixings == @page.joints.map(joint => joint.starts_as)
+    and every offset in @pose.offsets { offset == 0 }
+}
+
 pub fn Board.new(take page: Page) -> Board {
+  claim result.page == old page and result.is_as_found()
+
   offsets: List<Offset> = List.filled(page.pieces.size, 0)
   if not mechanism.is_laid_out(page, offsets) or not can_stand(page, offsets, page.start) {
     panic("a page starts with something out of place")

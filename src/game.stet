@@ -33,8 +33,13 @@ pub type Game {
   // The boards that `undo` goes back through, oldest first.
   past: List<Board> = [],
 }
+  // Neither the board nor one that undo goes back to is ever from another page.
+  claim @board.page == book.pages[@page_number - 1]
+  claim every earlier in @past { earlier.page == @board.page }
 
 pub fn Game.new(page_number: PageNumber) -> Game {
+  claim result.page_number == page_number and result.board.is_as_found() and result.past.is_empty()
+
   Game { page_number, board: Board.new(book.pages[page_number - 1]) }
 }
 
@@ -42,7 +47,25 @@ pub fn Game.at_cover() -> Game { Game { ..Game.new(1), stage: :cover } }
 
 pub fn Game.is_on_last_page(self) -> Bool { @page_number == book.pages.size }
 
+// Returns the board that Board.act gives for this action, and what it reports. Claims use this,
+// since they can't call a function that edits.
+fn tried(take board: Board, action: Action) -> (Board, News) {
+  news: News = :did(board.act(action)) catch refusal { :refused(refusal) }
+  (board, news)
+}
+
 pub fn Game.act(edit self, action: Action) {
+  // The board is the one that the rules give, and the player is told what they reported. Only a
+  // plain step or a crawl goes without saying.
+  claim identical(@board, tried(old @board, action).0)
+  claim if tried(old @board, action).1 is :did(:walked | :crawled) {
+    @news is :story | :hint(_)
+  } else {
+    identical(@news, tried(old @board, action).1)
+  }
+
+  claim @page_number == old @page_number and @stage == old @stage
+
   // A refusal changes nothing on the page, and anything else can be undone.
   claim if @news is :refused(_) {
     identical(@board, old @board) and identical(@past, old @past)
@@ -66,6 +89,7 @@ pub fn Game.act(edit self, action: Action) {
 }
 
 pub fn Game.undo(edit self) {
+  claim @page_number == old @page_number
   claim if (old @past).is_empty() {
     identical(@board, old @board) and @past.is_empty()
   } else {
@@ -82,6 +106,9 @@ pub fn Game.undo(edit self) {
 
 // Puts the page back as it was found. This can be undone too.
 pub fn Game.restart(edit self) {
+  claim @page_number == old @page_number and @board.is_as_found()
+  claim identical(@past, old @past + [old @board])
+
   @past.push(replace(edit @board, Board.new(book.pages[@page_number - 1])))
   @news = :restarted
 }
