@@ -1,5 +1,6 @@
 // These tests visit every position that a player can reach on every page.
 import ./board { Action, Board, Deed }
+import ./game
 import ./page { Side, Spot, height, width }
 import ./playing { reachable }
 import ./solver { all_actions, solve }
@@ -11,6 +12,9 @@ fn reverse_of(action: Action, deed: Deed) -> Action {
     :crawl | :reglue => action
   }
 }
+
+// Otherwise these searches would miss some of the positions.
+test "every action is tried" (action: Action) { expect all_actions.has(action) }
 
 // If every action can be taken back, the start can be reached from anywhere, and so can the goal.
 test "the worm can never get stuck" {
@@ -25,6 +29,25 @@ test "the worm can never get stuck" {
       expect next.pose == board.pose
     }
   }
+}
+
+// The search above crawls and glues whenever the rules allow it, but a player has only one key for
+// both. So a loose joint that came to lie on a hole or on the goal could leave a player stuck.
+test "Space crawls or uses glue wherever the rules allow it" {
+  set_time_limit(120s)
+  for board in reachable(pages[each(0..pages.size)]) {
+    for action in [Action.crawl, :reglue] {
+      var next = copy board
+      _ = next.act(action) catch _ { continue }
+      var reading = game.showing(board)
+      reading.do_nearest_action()
+      expect reading.board.pose == next.pose
+    }
+  }
+}
+
+test "only the last page has the crane" {
+  for at, page in pages { expect page.has_crane == (at == pages.size - 1) }
 }
 
 test "a joint that holds always touches both of its strips" {

@@ -124,21 +124,38 @@ pub fn Game.open_page(edit self) { @stage = :reading }
 pub fn Game.ask_for_hint(edit self) { @news = :hint(solver.hint(@board)) }
 
 // Returns the one thing that the worm would do here if it were just told to get on with it.
-pub fn Game.nearest_action(self) -> Action? {
-  if @board.page.terrain_at(@board.pose.worm) is :hole { return :crawl }
-  if @board.loose_joint_underfoot() is not none { return :reglue }
-  direction = try Direction.all.first_where(direction => @can_pull(direction))
+pub fn nearest_action(board: Board) -> Action? {
+  if board.page.terrain_at(board.pose.worm) is :hole { return :crawl }
+  if board.loose_joint_underfoot() is not none { return :reglue }
+  direction = try Direction.all.first_where(direction => can_pull(board, direction))
   :pull(direction)
 }
 
-fn Game.can_pull(self, direction: Direction) -> Bool {
-  @board.tab_toward(direction.opposite) is some(piece)
-    and @board.page.pieces[piece].axis == direction.axis
+fn can_pull(board: Board, direction: Direction) -> Bool {
+  board.tab_toward(direction.opposite) is some(piece)
+    and board.page.pieces[piece].axis == direction.axis
 }
 
 pub fn Game.do_nearest_action(edit self) {
+  // The goal, and nothing else, leads to the next page or ends the book.
+  claim if old @board.pose.worm != old @board.page.goal {
+    @page_number == old @page_number and @stage == old @stage
+  } else if old @page_number < book.pages.size {
+    @page_number == old @page_number + 1 and @board.is_as_found() and @stage is :reading
+  } else {
+    @stage is :ending
+  }
+
+  claim if old @board.pose.worm != old @board.page.goal {
+    if nearest_action(old @board) is some(action) {
+      identical(@board, tried(old @board, action).0)
+    } else {
+      identical(@board, old @board)
+    }
+  }
+
   if @board.is_finished() { return @turn_page() }
-  if @nearest_action() is some(action) { @act(action) } else { @news = :refused(:no_tab) }
+  if nearest_action(@board) is some(action) { @act(action) } else { @news = :refused(:no_tab) }
 }
 
 fn Game.turn_page(edit self) {

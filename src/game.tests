@@ -1,5 +1,27 @@
+import ./page { Part, Spot }
+import ./playing { played }
+
 // Returns a game that has this board of the book open, with nothing to tell.
 pub fn showing(take board: Board) -> Game {
   at = book.pages.find_where(page => page.title == board.page.title) else panic("no such page")
   Game { page_number: at + 1, board }
+}
+
+// On the last page, this cell of the back has a loose flap, and no tab beside it.
+const on_flap = Spot { side: :back, x: 5, y: 2 }
+
+test "Space prefers a hole, then a joint, then a tab" {
+  var page = copy book.pages[7]
+  page.start = on_flap
+  page.pieces[0].parts.push(Part { kind: :tab, side: :back, x: 5, y: 3 })
+  page.terrain[(9 + 2) * 13 + 5] = :hole
+  expect nearest_action(Board.new(page)) == :crawl
+  page.terrain[(9 + 2) * 13 + 5] = :paper
+  expect nearest_action(Board.new(page)) == :reglue
+  page.joints[1].starts_as = :firm
+  expect nearest_action(Board.new(page)) == :pull(:up)
+}
+
+test "Space doesn't offer to pull a tab across its slot" {
+  expect nearest_action(played(1, "ddww")) is none
 }

@@ -37,6 +37,44 @@ test "Space, Shift and a capital all pull" {
   expect game_after(1, "{to_tab}s{each(" ", "W", shift_up)}").board.pose.offsets == [0, 0]
 }
 
+test "each arrow and letter walks its own way, and pulls with Shift" {
+  (direction, letter, code) = each(
+    (Direction.up, "w", "A"),
+    (Direction.down, "s", "B"),
+    (Direction.right, "d", "C"),
+    (Direction.left, "a", "D"),
+  )
+
+  worm = game_after(1, "d").board.pose.worm
+  expect game_after(1, "d" + each(letter, "\x1b[{code}")).board.pose.worm == worm.toward(direction)
+
+  // These keys lead to where a tab can be pulled that way.
+  (page_number, to_pull): (PageNumber, Text) = match direction {
+    :up => (1, "{to_tab}s")
+    :down => (1, "ddwd")
+    :right => (4, "wddddddddAAsddw")
+    :left => (4, "wdddddddd")
+  }
+
+  var pulled = game_after(page_number, to_pull).board
+  expect pulled.act(:pull(direction)) is :slid(0, _)
+  key = each(letter.upper_ascii(), "\x1b[1;2{code}")
+  expect game_after(page_number, to_pull + key).board == pulled
+}
+
+test "Enter does what Space does" { expect game_after(2, "dww\r").board.pose.worm.side is :back }
+
+test "a key that the game doesn't use changes nothing" {
+  expect game_after(1, each("x", "\t", "\x1bd", "\x1b[1;5C")) == Game.new(1)
+}
+
+test "the keys still work in a window that's too small" {
+  var game = Game.new(1), session = ui.Session.new((60, 10))
+  session.send_keys("d")
+  expect render(edit session, edit game).text().contains("Enlarge the window")
+  expect game.board == game_after(1, "d").board
+}
+
 test "a refusal says why" {
   expect screen_after(1, "{to_tab}ssss")
     .contains("Nothing moves: the red tab is at the end of its slot.")

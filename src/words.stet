@@ -1,6 +1,6 @@
 // Everything that the game says about a page.
 import ./board { Action, Board, Deed, Refusal }
-import ./game { Game }
+import ./game { Game, nearest_action }
 import ./linkage { Step }
 import ./mechanism { Cause }
 import ./page { Direction, Page, Side, Spot }
@@ -154,5 +154,5 @@ pub fn prompt(game: Game) -> Text? {
     return if game.is_on_last_page() { "greet the crane" } else { "turn the page" }
   }
 
-  describe_action(game.board, try game.nearest_action())
+  describe_action(game.board, try nearest_action(game.board))
 }
