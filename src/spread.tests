@@ -1,0 +1,144 @@
+// These tests read the whole screen, and compare it with a plain account of where things belong.
+// That uses none of the drawing code, and not even Piece.spot_of.
+import ./game { PageNumber }
+import ./linkage { Step }
+import ./page { Color, Fixing, Offset }
+import ./playing { reachable }
+import ./solver { all_actions }
+import ./sprites
+
+// A column and a row of the screen.
+type Place = (Int, Int)
+
+data Dot { glyph: Char, ink: tui.Color, paper: tui.Color }
+
+// Returns the screen row by row.
+fn read_screen(game: Game) -> List<List<Dot>> {
+  var frame = Frame.new((80, 24))
+  draw_page(edit frame, game)
+  frame.runs().map(runs => runs.flat_map(run => {
+    run.text.char_list()
+      .map(glyph => Dot { glyph, ink: run.style.color, paper: run.style.background })
+  }))
+}
+
+// Returns the color of the piece that a player would see in this dot.
+fn Dot.piece_color(self) -> Color? {
+  if @paper == (sprites.crane.paper else panic("the crane has no paper")).color() { return none }
+  Color.all.first_where(color => {
+    tones = sprites.tones(color)
+
+    // The top of a tower has no paper of its own.
+    @paper == tones.pale.color()
+      or @paper == tones.full.color()
+      or (@ink == tones.full.color() and @glyph is '▙' | '▄' | '▟' | '█' | '▀')
+      or @glyph == Char(color.name.upper_ascii()[0])
+  })
+}
+
+// Whether the worm or an arrow is drawn here, which may hide what's beneath.
+fn Dot.is_overlaid(self) -> Bool {
+  green = sprites.worm_shadow.ink.color()
+  @ink == green or @paper == green or @glyph is '↑' | '↓' | '←' | '→'
+}
+
+// Returns the top left corner of a cell. A cell is three columns by two rows.
+fn place_of(side: Side, x: Int, y: Int) -> Place {
+  (3 * x + if side is :back { 41 } else { 0 }, 2 * y + 2)
+}
+
+// Moves a place by `offset` cells along this piece's axis, less what's still to be shown of the
+// slide.
+fn shifted(game: Game, piece: Size, place: Place, offset: Int) -> Place {
+  :did(:slid(_, steps)) = game.news else panic("there's no slide")
+  match game.board.page.pieces[piece].axis {
+    :horizontal => (place.0 + 3 * offset - steps[piece] * [0, 1, 2][game.lag], place.1)
+    :vertical => (place.0, place.1 + 2 * offset - steps[piece] * [0, 0, 1][game.lag])
+  }
+}
+
+// Returns a game that has just made each slide that a player can make on this page, from each
+// arrangement of the pieces.
+fn every_slide(page_number: PageNumber) -> List<Game> {
+  var games = List<Game>(), seen = Set<(List<Offset>, List<Step>)>()
+  for board in reachable(book.pages[page_number - 1]) {
+    for action in all_actions {
+      var next = copy board
+      :slid(_, steps) = (next.act(action) catch _ { continue }) else continue
+      if seen.has((board.pose.offsets, steps)) { continue }
+      seen.add((board.pose.offsets, steps))
+
+      var slid = game.showing(board)
+      slid.act(action)
+      games.push(slid)
+    }
+  }
+
+  games
+}
+
+fn expect_pieces_in_place(game: Game, screen: [List<Dot>]) {
+  var colors = Map<Place, Color>()
+  for index, piece in game.board.page.pieces {
+    for part in piece.parts {
+      start = place_of(part.side, part.x, part.y)
+      (column, row) = shifted(game, index, start, game.board.pose.offsets[index])
+      for at in 0..6 { colors[(column + at % 3, row + at / 3)] = piece.color }
+    }
+  }
+
+  for row in 2..20 {
+    for column in 0..80 {
+      dot = screen[row][column]
+      expect dot.is_overlaid() or dot.piece_color() == colors.get((column, row))
+    }
+  }
+}
+
+table joint_glyph(is_pivot: Bool, fixing: Fixing) -> Char {
+  true  | :firm    => '┬'
+  false | :firm    => '═'
+  _     | :glued   => '●'
+  _     | :unglued => '○'
+}
+
+fn expect_joints_in_place(game: Game, screen: [List<Dot>]) {
+  for index, joint in game.board.page.joints {
+    start = place_of(:back, joint.x, joint.y)
+    owner = joint.link.first
+    (column, row) = if joint.link.reverses {
+      start
+    } else {
+      shifted(game, owner, start, game.board.pose.offsets[owner])
+    }
+
+    dot = screen[row][column + 1]
+    expect dot.is_overlaid()
+      or dot.glyph == joint_glyph(joint.link.reverses, game.board.pose.fixings[index])
+  }
+}
+
+fn expect_worm_in_place(game: Game, screen: [List<Dot>]) {
+  :did(:slid(driver, _)) = game.news else panic("there's no slide")
+  worm = game.board.pose.worm
+  for side in Side.all {
+    (column, row) = shifted(game, driver, place_of(side, worm.x, worm.y), 0)
+    eye = if side == worm.side { 'o' } else { '°' }
+    expect screen[row][column].glyph == eye and screen[row][column + 2].glyph == eye
+  }
+}
+
+test "both sides show every part, joint and the worm in its place, throughout every slide" {
+  set_time_limit(120s)
+  for slide in every_slide(each(1..=book.pages.size)) {
+    var shown = copy slide
+    for lag in reverse 0..3 {
+      expect shown.lag == lag
+      screen = read_screen(shown)
+      expect_pieces_in_place(shown, screen)
+      expect_joints_in_place(shown, screen)
+      expect_worm_in_place(shown, screen)
+      shown.advance_slide()
+    }
+  }
+}
