@@ -1,10 +1,32 @@
-import ./page { Part, Spot }
-import ./playing { played }
+import ./page { Offset, Page, Part, Spot }
+import ./playing { played, reachable }
+import ./solver { all_actions }
 
 // Returns a game that has this board of the book open, with nothing to tell.
 pub fn showing(take board: Board) -> Game {
   at = book.pages.find_where(page => page.title == board.page.title) else panic("no such page")
   Game { page_number: at + 1, board }
+}
+
+// Returns the board before, and the game after, each push or pull that slides or jams on this page.
+// Those that differ only in where the glue is count as one.
+pub fn every_tug(page: Page) -> List<(Board, Game)> {
+  var outcomes = List<(Board, Game)>(), seen = Set<(List<Offset>, Spot, News)>()
+  for board in reachable(page) {
+    for action in all_actions {
+      (_, news) = tried(board, action)
+      if news is not :did(:slid(_, _)) | :refused(:jammed(_, _)) { continue }
+      key = (board.pose.offsets, board.pose.worm, news)
+      if seen.has(key) { continue }
+      seen.add(key)
+
+      var game = showing(board)
+      game.act(action)
+      outcomes.push((board, game))
+    }
+  }
+
+  outcomes
 }
 
 // On the last page, this cell of the back has a loose flap, and no tab beside it.

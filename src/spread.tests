@@ -1,10 +1,9 @@
 // These tests read the whole screen, and compare it with a plain account of where things belong.
 // That uses none of the drawing code, and not even Piece.spot_of.
-import ./game { PageNumber }
+import ./game { PageNumber, every_tug }
 import ./linkage { Step }
+import ./marks { marks_for }
 import ./page { Color, Fixing, Offset }
-import ./playing { reachable }
-import ./solver { all_actions }
 import ./sprites
 
 // A column and a row of the screen.
@@ -61,17 +60,11 @@ fn shifted(game: Game, piece: Size, place: Place, offset: Int) -> Place {
 // arrangement of the pieces.
 fn every_slide(page_number: PageNumber) -> List<Game> {
   var games = List<Game>(), seen = Set<(List<Offset>, List<Step>)>()
-  for board in reachable(book.pages[page_number - 1]) {
-    for action in all_actions {
-      var next = copy board
-      :slid(_, steps) = (next.act(action) catch _ { continue }) else continue
-      if seen.has((board.pose.offsets, steps)) { continue }
-      seen.add((board.pose.offsets, steps))
-
-      var slid = game.showing(board)
-      slid.act(action)
-      games.push(slid)
-    }
+  for (before, after) in every_tug(book.pages[page_number - 1]) {
+    :did(:slid(_, steps)) = after.news else continue
+    if seen.has((before.pose.offsets, steps)) { continue }
+    seen.add((before.pose.offsets, steps))
+    games.push(after)
   }
 
   games
@@ -140,5 +133,18 @@ test "both sides show every part, joint and the worm in its place, throughout ev
       expect_worm_in_place(shown, screen)
       shown.advance_slide()
     }
+  }
+}
+
+test "the cross that explains a jam can always be seen" {
+  set_time_limit(120s)
+  for (board, after) in every_tug(book.pages[each(0..book.pages.size)]) {
+    if after.news is not :refused(:jammed(_, _)) { continue }
+    screen = read_screen(after)
+    expect marks_for(board, after.news).any(mark => {
+      (column, row) = place_of(mark.spot.side, mark.spot.x, mark.spot.y)
+      mark.kind is :cross
+        and screen[row + 1][column..column + 3].map(dot => dot.glyph) == ['▄', '▀', '▄']
+    })
   }
 }
