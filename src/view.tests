@@ -80,6 +80,7 @@ test "a refusal says why" {
     .contains("Nothing moves: the red tab is at the end of its slot.")
   expect screen_after(1, "{to_tab}ssss").contains("▀▄▀")
   expect screen_after(1, "ddwwd").contains("The red tab only slides up and down.")
+  expect screen_after(4, "wddddddddsdw").contains("The red tab only slides left and right.")
   expect screen_after(1, "ddddd").contains("You stop at the water.")
   expect screen_after(1, " ").contains("There's no tab to pull")
 }
