@@ -1,6 +1,7 @@
 // A Session runs the view with no terminal.
 import ./game { PageNumber }
-import ./marks { marks_for }
+import ./marks { Mark, marks_for }
+import ./page { Side, Spot }
 
 const down = "\x1b[B"
 const shift_up = "\x1b[1;2A"
@@ -132,6 +133,20 @@ test "a hint says where to go, and stays until the worm does something there" {
     .contains(each("go to the stars, and crawl through", "***"))
   expect not screen_after(2, "hdww ").contains("Hint")
   expect screen_after(1, "{to_tab}sssh").contains("the way is open")
+}
+
+test "a hint says what to do, and its stars are on the cell to do it from" {
+  (page_number, keys, words, side, x, y): (PageNumber, Text, Text, Side, Int, Int) = each(
+    (1, "", "push the red tab down", Side.front, 3, 1),
+    (2, "dww ", "pull the red tab down", Side.back, 6, 6),
+    (5, "ddww ", "peel the pivot apart", Side.back, 4, 4),
+    (4, "wddddddddAAAAsaa ", "glue the flap", Side.back, 7, 4),
+    (1, "{to_tab}sss", "the way is open", Side.front, 12, 4),
+  )
+
+  (game, screen) = typed(page_number, "{keys}h")
+  expect screen.contains(words)
+  expect marks_for(game.board, game.news) == [Mark { spot: Spot { side, x, y }, kind: :star }]
 }
 
 test "? shows the help, and the key that closes it does nothing else" {
