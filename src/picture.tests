@@ -66,3 +66,13 @@ test "scenery and its strip are always drawn the same distance apart" {
 
   expect distances.size == page.pieces.count(piece => piece.scenery is not :tab | :strip)
 }
+
+test "an arrow points its own way, and a tab shows the ways that it slides" {
+  (direction, glyph) =
+    each((Direction.up, "↑"), (Direction.down, "↓"), (Direction.left, "←"), (Direction.right, "→"))
+  arrow = sprites.arrow(direction)
+  expect (arrow.top + arrow.bottom).replace(glyph, "").is_blank()
+    and (arrow.top + arrow.bottom).contains(glyph)
+  expect glyphs_at(played(1, ""), :front, 3, 2) == "┌▲┐/└▼┘"
+  expect glyphs_at(played(4, ""), :front, 10, 7) == "┌─┐/◄─►"
+}

@@ -3,7 +3,7 @@
 import ./game { PageNumber, every_tug }
 import ./linkage { Step }
 import ./marks { marks_for }
-import ./page { Color, Fixing, Offset }
+import ./page { Color, Fixing, Offset, Spot }
 import ./sprites
 
 // A column and a row of the screen.
@@ -146,5 +146,41 @@ test "the cross that explains a jam can always be seen" {
       mark.kind is :cross
         and screen[row + 1][column..column + 3].map(dot => dot.glyph) == ['▄', '▀', '▄']
     })
+  }
+}
+
+type Ground = paper | hole | gap | wall | goal
+
+// Returns what a player would take a bare cell for, going by the dot at its top left corner.
+fn Dot.ground(self) -> Ground {
+  if @glyph is '»' | '▚' { return :goal }
+  if @glyph == '▟' { return :hole }
+  if @glyph is '▗' | '┴' { return :wall }
+
+  // Paper is light and warm, while water, sky and shadow have little red in them.
+  if @paper is :rgb(red, _, _) and red > 128 { :paper } else { :gap }
+}
+
+test "both sides show the ground as it is, and each hole in the same place" {
+  opened = Game.new(each(1..=book.pages.size))
+  board = opened.board
+  screen = read_screen(opened)
+  for side in Side.all {
+    for y in 0..9 {
+      for x in 0..13 {
+        spot = Spot { side, x, y }
+        (column, row) = place_of(side, x, y)
+        dot = screen[row][column]
+        if board.cover_at(spot) is not none or dot.is_overlaid() { continue }
+        match board.page.terrain_at(spot) {
+          :paper => expect dot.ground() == if spot == board.page.goal { :goal } else { :paper }
+          :hole => expect dot.ground() == :hole
+          :gap => expect dot.ground() == :gap
+          :wall => expect dot.ground() == :wall
+          :firm_pivot | :loose_pivot => expect dot.glyph == '╭'
+          :edge => panic("the page has no such cell")
+        }
+      }
+    }
   }
 }
