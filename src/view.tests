@@ -107,6 +107,8 @@ test "Space peels and glues, and the glue is counted" {
   expect screen_after(5, "ddww dd").contains(each("Glue ○○", "Space: peel the flap apart"))
   expect screen_after(5, "ddww dd ").contains(each("Glue ●○", "Space: glue the flap"))
   expect screen_after(5, "ddww dd dssd ").contains("blue and yellow strips now move in opposite")
+  expect screen_after(5, "ddww dd  ").contains("red and blue strips now move together")
+  expect screen_after(5, "ddww dd assd ").contains("Glue ●●")
 }
 
 test "a piece that's pulled both ways is named, and has both arrows" {
@@ -133,6 +135,8 @@ test "a hint says where to go, and stays until the worm does something there" {
     .contains(each("go to the stars, and crawl through", "***"))
   expect not screen_after(2, "hdww ").contains("Hint")
   expect screen_after(1, "{to_tab}sssh").contains("the way is open")
+  expect screen_after(1, "{to_tab}ssshdwwddddddssd").contains("Hint")
+  expect not screen_after(1, "{to_tab}ssshdwwddddddssdd").contains("Hint")
 }
 
 test "a hint says what to do, and its stars are on the cell to do it from" {
