@@ -89,6 +89,7 @@ pub fn spread(count: Size, links: [Link], driver: Size, step: Step) -> Spread {
       if is_motion(other, count, links, driver, step) { is_part_of(steps, other) }
     }
 
+    // A link that carries the pull goes on doing so, since a step is never changed once it's set.
     invariant comes_from_driver(steps, links, driver, step)
     decreases steps.count(each => each == 0)
 

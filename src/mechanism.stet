@@ -338,7 +338,7 @@ pub fn slide(page: Page, offsets: [Offset], fixings: [Fixing], driver: Size, ste
 // Whether the pieces may rest at these offsets.
 pub fn is_laid_out(page: Page, offsets: [Offset]) -> Bool {
   require offsets.size == page.pieces.size
-  claim if result { is_clear(page, offsets) }
+  claim result == is_clear(page, offsets)
 
   for i, piece in page.pieces {
     if not (piece.min_offset <= offsets[i] <= piece.max_offset) { return false }
