@@ -11,7 +11,8 @@
    direction, and nothing else moves.
 2. If any piece is blocked or pulled both ways, nothing moves at all, and I'm shown a true reason.
 3. The front and the back of a page always agree about where a piece is.
-4. Pieces never overlap or leave their slots, and I'm never crushed or left with nothing underfoot.
+4. Pieces never overlap, pass through each other or leave their slots, and I'm never crushed or left
+   with nothing underfoot.
 5. I never lose glue, and never get more than the page gave me.
 6. Whatever I've done, I can still reach the crane.
 
@@ -26,5 +27,6 @@
   gives the dab back. Glue stays on its own page.
 - Space prefers the goal, then a hole, then a joint, then a tab.
 - Undo goes back as far as the opening of the page, and takes back a restart too.
-- A hint is the next push, pull, crawl or use of glue on the way that takes the fewest keys.
+- A hint is the next push, pull, crawl or use of glue on the way that takes the fewest keys. It
+  stays up while the worm only walks, until the worm reaches the goal.
 - In a window that's too small, a notice takes the book's place. The keys still work.
