@@ -153,6 +153,16 @@ test "a hint says what to do, and its stars are on the cell to do it from" {
   expect marks_for(game.board, game.news) == [Mark { spot: Spot { side, x, y }, kind: :star }]
 }
 
+test "a hint doesn't send the worm to where it's already standing" {
+  (keys, words) = each(
+    ("{to_tab}sh", "Hint: from here, push the red tab down."),
+    ("h{to_tab}", "Hint: from here, push the red tab down."),
+    ("{to_tab}sssdwwddddddssddh", "Hint: you're there. Press Space to turn the page."),
+  )
+
+  expect screen_after(1, keys).contains(words)
+}
+
 test "? shows the help, and the key that closes it does nothing else" {
   expect screen_after(1, "?").contains("How a pop-up page works")
   expect screen_after(1, "?d").contains("The Moat")
