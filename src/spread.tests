@@ -4,6 +4,7 @@ import ./game { PageNumber, every_tug }
 import ./linkage { Step }
 import ./marks { marks_for }
 import ./page { Color, Fixing, Offset, Spot }
+import ./solver { solve }
 import ./sprites
 
 // A column and a row of the screen.
@@ -147,6 +148,35 @@ test "the cross that explains a jam can always be seen" {
         and screen[row + 1][column..column + 3].map(dot => dot.glyph) == ['▄', '▀', '▄']
     })
   }
+}
+
+// Checks a hint whose next thing to do is on this spot. Either the player can see stars there and
+// is sent to them, or the worm is there already and no stars are spoken of.
+fn expect_hint_leads_to(game: Game, spot: Spot) {
+  text = words.news(game)
+  expect text.starts_with("Hint: ") and text.contains("stars") == (game.board.pose.worm != spot)
+  if text.contains("stars") {
+    (column, row) = place_of(spot.side, spot.x, spot.y)
+    expect read_screen(game)[row + 1][column..column + 3].all(dot => dot.glyph == '*')
+  }
+}
+
+test "hints lead all the way through each page, and only speak of stars that can be seen" {
+  set_time_limit(120s)
+  var game = Game.new(each(1..=book.pages.size))
+  while not game.board.is_finished() {
+    game.ask_for_hint()
+    moves = solve(game.board) else panic("there's no way")
+    target = moves.first_where(move => move.deed is not :walked)?.from else game.board.page.goal
+    for move in moves {
+      expect_hint_leads_to(game, target)
+      game.act(move.action)
+      if move.deed is not :walked { break }
+    }
+  }
+
+  game.ask_for_hint()
+  expect_hint_leads_to(game, game.board.page.goal)
 }
 
 type Ground = paper | hole | gap | wall | goal
