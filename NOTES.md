@@ -28,5 +28,6 @@
 - Space prefers the goal, then a hole, then a joint, then a tab.
 - Undo goes back as far as the opening of the page, and takes back a restart too.
 - A hint is the next push, pull, crawl or use of glue on the way that takes the fewest keys. It
-  stays up while the worm only walks, until the worm reaches the goal.
+  stays up while the worm only walks, until the worm reaches the goal. Stars mark where to do it,
+  unless the worm is there already, and then the hint says so.
 - In a window that's too small, a notice takes the book's place. The keys still work.

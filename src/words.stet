@@ -121,14 +121,28 @@ fn describe_move(page: Page, move: Move) -> Text {
   }
 }
 
+fn describe_leaving(game: Game) -> Str {
+  if game.is_on_last_page() { "greet the crane" } else { "turn the page" }
+}
+
+// The worm hides the stars when it stands on them, so then they aren't spoken of.
+fn describe_hint(game: Game, next: Move?) -> Text {
+  board = game.board
+  match next {
+    some(move) if move.from == board.pose.worm => "from here, {describe_move(board.page, move)}"
+    some(move) => "go to the stars, and {describe_move(board.page, move)}"
+    none if board.is_finished() => "you're there. Press Space to {describe_leaving(game)}"
+    none => "the way is open. Walk to the stars"
+  }
+}
+
 pub fn news(game: Game) -> Text {
   match game.news {
     :story => game.board.page.story
     :undid => "Undone."
     :nothing_to_undo => "There's nothing to undo on this page."
     :restarted => "The page folds shut, and opens as you found it. Press u if you didn't mean that."
-    :hint(some(move)) => "Hint: go to the stars, and {describe_move(game.board.page, move)}."
-    :hint(none) => "Hint: the way is open. Walk to the stars."
+    :hint(move) => "Hint: {describe_hint(game, move)}."
     :did(deed) => describe_deed(game.board.page, deed)
     :refused(refusal) => describe_refusal(game.board, refusal)
   }
@@ -150,9 +164,6 @@ fn describe_action(board: Board, action: Action) -> Text {
 
 // Says what Space would do.
 pub fn prompt(game: Game) -> Text? {
-  if game.board.is_finished() {
-    return if game.is_on_last_page() { "greet the crane" } else { "turn the page" }
-  }
-
+  if game.board.is_finished() { return describe_leaving(game) }
   describe_action(game.board, try nearest_action(game.board))
 }
