@@ -24,6 +24,11 @@ test "the worm is on one side, and shows through on the other" {
   expect glyphs_at(played(1, ""), :back, 0, 4).starts_with("°")
 }
 
+test "without color, a slot across paper doesn't look like a slot across a drop" {
+  board = played(2, "")
+  expect glyphs_at(board, :back, 6, 6) != glyphs_at(board, :back, 8, 1)
+}
+
 test "a pivot is only on the back" {
   expect glyphs_at(played(1, ""), :back, 4, 4) == "╭┬╮/╰┴╯"
   expect not glyphs_at(played(1, ""), :front, 4, 4).contains("╭")
