@@ -1,9 +1,11 @@
 // These tests read the whole screen, and compare it with a plain account of where things belong.
 // That uses none of the drawing code, and not even Piece.spot_of.
-import ./game { PageNumber, every_tug }
+import ./board { Board }
+import ./game { PageNumber, every_tug, showing }
 import ./linkage { Step }
 import ./marks { marks_for }
 import ./page { Color, Fixing, Offset, Spot }
+import ./playing { reachable }
 import ./solver { solve }
 import ./sprites
 
@@ -209,6 +211,38 @@ test "both sides show the ground as it is, and each hole in the same place" {
           :wall => expect dot.ground() == :wall
           :firm_pivot | :loose_pivot => expect dot.glyph == '╭'
           :edge => panic("the page has no such cell")
+        }
+      }
+    }
+  }
+}
+
+// Returns a position for each way that the pieces and the glue can lie on this page.
+fn every_arrangement(page_number: PageNumber) -> List<Board> {
+  var boards = List<Board>(), seen = Set<(List<Offset>, List<Fixing>)>()
+  for board in reachable(book.pages[page_number - 1]) {
+    if seen.has((board.pose.offsets, board.pose.fixings)) { continue }
+    seen.add((board.pose.offsets, board.pose.fixings))
+    boards.push(board)
+  }
+
+  boards
+}
+
+test "without color, no cell that bears the worm looks like one that doesn't" {
+  set_time_limit(120s)
+  var bears_by_look = Map<List<Char>, Bool>()
+  for board in every_arrangement(each(1..=book.pages.size)) {
+    screen = read_screen(showing(board))
+    for side in Side.all {
+      for y in 0..9 {
+        for x in 0..13 {
+          spot = Spot { side, x, y }
+          bears =
+            board.cover_at(spot)?.kind.has_footing else board.page.terrain_at(spot).has_footing
+          (column, row) = place_of(side, x, y)
+          look = List.filled_by(6, at => screen[row + at / 3][column + at % 3].glyph)
+          expect bears_by_look.get_or_insert(look, bears) == bears
         }
       }
     }
