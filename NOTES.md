@@ -30,4 +30,5 @@
 - A hint is the next push, pull, crawl or use of glue on the way that takes the fewest keys. It
   stays up while the worm only walks, until the worm reaches the goal. Stars mark where to do it,
   unless the worm is there already, and then the hint says so.
+- The game can be played without color. Bare paper has a dot, even under a slot, and a gap has none.
 - In a window that's too small, a notice takes the book's place. The keys still work.

@@ -40,7 +40,8 @@ fn Painter.draw_slot(edit self, board: Board, piece: Piece) {
     if part.kind is :flap { continue }
     for offset in piece.min_offset..=piece.max_offset {
       spot = piece.spot_of(part, offset)
-      if board.page.terrain_at(spot) is :paper | :gap { @stamp(spot, sprites.slot(piece)) }
+      ground = board.page.terrain_at(spot)
+      if ground is :paper | :gap { @stamp(spot, sprites.slot(piece, ground)) }
     }
   }
 }

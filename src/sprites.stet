@@ -62,10 +62,12 @@ pub fn terrain(kind: Terrain, side: Side, setting: Setting, is_odd: Bool) -> Spr
   }
 }
 
-pub fn slot(piece: Piece) -> Sprite {
+// A slot leaves the paper's dot showing, since without color that's all that tells it from a gap.
+pub fn slot(piece: Piece, ground: Terrain) -> Sprite {
   ink = tones(piece.color).full
   match piece.axis {
     :horizontal => Sprite { top: "", bottom: "╌╌╌", ink }
+    :vertical if ground is :paper => Sprite { top: "", bottom: " ╎", ink }
     :vertical => Sprite { top: " ╎", bottom: " ╎", ink }
   }
 }
