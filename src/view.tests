@@ -125,6 +125,10 @@ test "u takes back one action at a time, glue included, and passes over refusals
   expect screen_after(1, "duu").contains("nothing to undo")
 }
 
+test "Backspace undoes on a terminal that sends it as Ctrl-H" {
+  expect game_after(1, "d\x08").board == Game.new(1).board
+}
+
 test "r starts the page again, and can itself be undone" {
   expect game_after(5, "ddww dd r").board == Game.new(5).board
   expect game_after(5, "ddww dd ru").board == game_after(5, "ddww dd ").board
