@@ -65,6 +65,23 @@ test "each arrow and letter walks its own way, and pulls with Shift" {
 
 test "Enter does what Space does" { expect game_after(2, "dww\r").board.pose.worm.side is :back }
 
+test "a key does what its letter does, in each way that terminals send it" {
+  (letter, code) = each(
+    ("w", each("\x1b[A", "\x1bOA")),
+    ("s", each("\x1b[B", "\x1bOB")),
+    ("d", each("\x1b[C", "\x1bOC")),
+    ("a", each("\x1b[D", "\x1bOD")),
+    ("W", each("\x1b[1;2A", "\x1b[a")),
+    ("S", each("\x1b[1;2B", "\x1b[b")),
+    ("D", each("\x1b[1;2C", "\x1b[c")),
+    ("A", each("\x1b[1;2D", "\x1b[d")),
+    (" ", each("\r", "\x1bOM")),
+    ("u", each("\x7f", "\x08")),
+  )
+
+  expect game_after(1, "{to_tab}s{code}") == game_after(1, "{to_tab}s{letter}")
+}
+
 test "a key that the game doesn't use changes nothing" {
   expect game_after(1, each("x", "\t", "\x1bd", "\x1b[1;5C")) == Game.new(1)
 }
