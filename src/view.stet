@@ -13,7 +13,12 @@ const wing_beat = 120ms
 
 // This runs again after every key or timer, so it changes the game only inside a handler.
 pub fn show(edit game: Game) {
-  ui.intercept_keys(event => event is :key(key, mods) and handle_key(edit game, key, mods))
+  ui.intercept_keys(event => match event {
+    // Some terminals send Backspace as Ctrl-H.
+    :key(:char('h'), :ctrl) => handle_key(edit game, :backspace, :plain)
+    :key(key, mods) => handle_key(edit game, key, mods)
+    else => false
+  })
 
   if game.lag > 0 and ui.every("slide", slide_beat) { game.advance_slide() }
 
