@@ -54,24 +54,38 @@ fn tried(take board: Board, action: Action) -> (Board, News) {
   (board, news)
 }
 
-pub fn Game.act(edit self, action: Action) {
-  // The board is the one that the rules give, and the player is told what they reported. Only a
-  // plain step or a crawl goes without saying.
-  claim identical(@board, tried(old @board, action).0)
-  claim if tried(old @board, action).1 is :did(:walked | :crawled) {
+// Whether this game has the same position as `before`, and undo would go back through the same
+// ones.
+spec fn Game.stands_as(self, before: Game) -> Bool {
+  @page_number == before.page_number
+    and identical(@board, before.board)
+    and identical(@past, before.past)
+}
+
+// Whether this game is what comes of taking the action in `before`.
+spec fn Game.comes_from(self, before: Game, action: Action) -> Bool {
+  (board, report) = tried(before.board, action)
+
+  // The player is told what the rules reported. Only a plain step or a crawl goes without saying.
+  is_told = if report is :did(:walked | :crawled) {
     @news is :story | :hint(_)
   } else {
-    identical(@news, tried(old @board, action).1)
+    identical(@news, report)
   }
-
-  claim @page_number == old @page_number and @stage == old @stage
 
   // A refusal changes nothing on the page, and anything else can be undone.
-  claim if @news is :refused(_) {
-    identical(@board, old @board) and identical(@past, old @past)
+  can_go_back = if @news is :refused(_) {
+    @stands_as(before)
   } else {
-    identical(@past, old @past + [old @board])
+    identical(@past, before.past + [before.board])
   }
+
+  identical(@board, board) and is_told and can_go_back
+}
+
+pub fn Game.act(edit self, action: Action) {
+  claim @comes_from(old self, action)
+  claim @page_number == old @page_number and @stage == old @stage
 
   before = @board
   if action is :walk(direction) { @facing = direction }
@@ -146,11 +160,12 @@ pub fn Game.do_nearest_action(edit self) {
     @stage is :ending
   }
 
+  // Anywhere else, it's an action like any other.
   claim if old @board.pose.worm != old @board.page.goal {
     if nearest_action(old @board) is some(action) {
-      identical(@board, tried(old @board, action).0)
+      @comes_from(old self, action)
     } else {
-      identical(@board, old @board)
+      @stands_as(old self)
     }
   }
 
