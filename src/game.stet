@@ -128,14 +128,28 @@ pub fn Game.restart(edit self) {
 }
 
 pub fn Game.advance_slide(edit self) {
+  claim @stands_as(old self)
+
   if @lag > 0 { @lag -= 1 }
 }
 
-pub fn Game.open_help(edit self) { @stage = :help }
+pub fn Game.open_help(edit self) {
+  claim @stands_as(old self)
 
-pub fn Game.open_page(edit self) { @stage = :reading }
+  @stage = :help
+}
 
-pub fn Game.ask_for_hint(edit self) { @news = :hint(solver.hint(@board)) }
+pub fn Game.open_page(edit self) {
+  claim @stands_as(old self)
+
+  @stage = :reading
+}
+
+pub fn Game.ask_for_hint(edit self) {
+  claim @stands_as(old self)
+
+  @news = :hint(solver.hint(@board))
+}
 
 // Returns the one thing that the worm would do here if it were just told to get on with it.
 pub fn nearest_action(board: Board) -> Action? {

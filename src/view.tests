@@ -190,6 +190,12 @@ test "? shows the help, and the key that closes it does nothing else" {
   expect game_after(1, "?d").board == Game.new(1).board
 }
 
+test "a hint or a look at the help leaves the page, and what can be undone, as they were" {
+  aside = each("h", "? ", "?u", "?r")
+  expect game_after(5, "ddww dd {aside}").board == game_after(5, "ddww dd ").board
+  expect game_after(5, "ddww dd {aside}uuuu").board == game_after(5, "ddww").board
+}
+
 test "the crane ends the book, beats her wings, and r starts it again" {
   to_crane = "wwwwddswdddsss awwwwd dsds wasd dddWas wdsswa dsWWWwaasssa aWWaassssd wddddddsd"
   expect screen_after(8, to_crane).contains("Space: greet the crane")
