@@ -94,8 +94,10 @@ spec fn Board.has_reason(self, action: Action, refusal: Refusal) -> Bool {
       and not is_safe(@page, @pose.offsets, spot)
     :no_tab => action is :pull(_) and @grips_nothing(action)
     :no_hole => action is :crawl and not @is_at_hole()
-    :hole_covered(piece, spot) =>
-      action is :crawl and @is_here(spot) and @is_covered_by(piece, spot)
+    :hole_covered(piece, spot) => action is :crawl
+      and @is_here(spot)
+      and @page.terrain_at(spot) is :hole
+      and @is_covered_by(piece, spot)
     :no_loose_joint => action is :reglue and every joint in 0..@page.joints.size {
       not @stands_on(joint, :glued) and not @stands_on(joint, :unglued)
     }
