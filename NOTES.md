@@ -4,7 +4,10 @@
 - Should the back of a page be mirrored, as it is when you turn a real one over? It isn't. It's
   drawn as if seen through the paper, so that left means left on both sides, and only a pivot ever
   reverses a direction.
-- Should the book remember your page? The spec doesn't ask for it, so nothing is saved.
+- Should the book remember your page? The spec doesn't ask for it, so nothing is saved. And `q`,
+  which is next to `w` and `a`, quits without asking, so one slip loses your place.
+- Should gluing warn that it makes a loop that fights itself? It doesn't. On page 5 it can say that
+  two strips "now move together" when another joint stops them. The next pull shows why.
 
 ## Rules that must always hold
 1. When I move a tab, everything that's linked to it moves exactly one step, each pivot reverses the
@@ -28,7 +31,7 @@
 - Space prefers the goal, then a hole, then a joint, then a tab.
 - Undo goes back as far as the opening of the page, and takes back a restart too.
 - A hint is the next push, pull, crawl or use of glue on the way that takes the fewest keys. It
-  stays up while the worm only walks, until the worm reaches the goal. Stars mark where to do it,
-  unless the worm is there already, and then the hint says so.
+  stays up while the worm only walks, until the worm bumps into something or reaches the goal.
+  Stars mark where to do it, unless the worm is there already, and then the hint says so.
 - The game can be played without color. Bare paper has a dot, even under a slot, and a gap has none.
 - In a window that's too small, a notice takes the book's place. The keys still work.
