@@ -36,6 +36,8 @@ pub type Game {
   // Neither the board nor one that undo goes back to is ever from another page.
   claim @board.page == book.pages[@page_number - 1]
   claim every earlier in @past { earlier.page == @board.page }
+  // News of a gluing is never left up once that joint has come apart.
+  claim if @news is :did(:glued(joint)) { @board.pose.fixings.get(joint) == :glued }
 
 pub fn Game.new(page_number: PageNumber) -> Game {
   claim result.page_number == page_number and result.board.is_as_found() and result.past.is_empty()

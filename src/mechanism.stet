@@ -31,6 +31,11 @@ pub spec fn suits_joints(
     }
 }
 
+// Whether every way of moving the driver by `step` would tear a joint that holds.
+pub spec fn tears_a_joint(page: Page, fixings: [Fixing], driver: Size, step: Step) -> Bool {
+  every steps: List<Step> { not suits_joints(page, fixings, driver, step, steps) }
+}
+
 // Whether `steps` suits the joints, and moves no piece that could have stayed still.
 pub spec fn is_forced(
   page: Page,
@@ -178,7 +183,7 @@ pub spec fn is_real(
 ) -> Bool {
   if jam.cause is :pulled_both_ways(at) {
     return is_fought_over(page, fixings, driver, step, jam.steps, at)
-      and every steps: List<Step> { not suits_joints(page, fixings, driver, step, steps) }
+      and tears_a_joint(page, fixings, driver, step)
   }
 
   if not is_forced(page, fixings, driver, step, jam.steps) or offsets.size != jam.steps.size {
@@ -210,7 +215,7 @@ fn follow_joints(page: Page, fixings: [Fixing], driver: Size, step: Step) -> Lis
   claim if fails Jam(jam) {
     jam.cause is :pulled_both_ways(at)
       and is_fought_over(page, fixings, driver, step, jam.steps, at)
-      and every steps: List<Step> { not suits_joints(page, fixings, driver, step, steps) }
+      and tears_a_joint(page, fixings, driver, step)
   }
 
   var holding = List<Size>(), links = List<Link>()

@@ -2,7 +2,7 @@
 import ./board { Action, Board, Deed, Refusal }
 import ./game { Game, nearest_action }
 import ./linkage { Step }
-import ./mechanism { Cause }
+import ./mechanism { Cause, tears_a_joint }
 import ./page { Direction, Page, Side, Spot }
 import ./solver { Move }
 
@@ -31,7 +31,28 @@ fn name_joined(page: Page, joint: Size) -> Text {
   "The {page.pieces[link.first].color} and {page.pieces[link.second].color} strips"
 }
 
-fn describe_deed(page: Page, deed: Deed) -> Text {
+// Whether this text warns if a pull on this joint's strips would tear a joint, and promises that
+// they move if it wouldn't. That has to be so for either strip, pulled either way.
+spec fn is_true_of_gluing(text: Str, board: Board, joint: Size) -> Bool {
+  link = board.page.joints[joint].link
+  every strip in [link.first, link.second] {
+    every way in Direction.all {
+      if tears_a_joint(board.page, board.pose.fixings, strip, way.step) {
+        text.starts_with("Glued, but ")
+      } else {
+        text.starts_with("Glued. ")
+      }
+    }
+  }
+}
+
+// `board` is as the deed left it.
+fn describe_deed(board: Board, deed: Deed) -> Text {
+  claim if deed is :glued(joint) and board.pose.fixings.get(joint) == :glued {
+    is_true_of_gluing(result, board, joint)
+  }
+
+  page = board.page
   match deed {
     :walked | :crawled => page.story
     :glued(joint) => {
@@ -137,13 +158,15 @@ fn describe_hint(game: Game, next: Move?) -> Text {
 }
 
 pub fn news(game: Game) -> Text {
+  claim if game.news is :did(:glued(joint)) { is_true_of_gluing(result, game.board, joint) }
+
   match game.news {
     :story => game.board.page.story
     :undid => "Undone."
     :nothing_to_undo => "There's nothing to undo on this page."
     :restarted => "The page folds shut, and opens as you found it. Press u if you didn't mean that."
     :hint(move) => "Hint: {describe_hint(game, move)}."
-    :did(deed) => describe_deed(game.board.page, deed)
+    :did(deed) => describe_deed(game.board, deed)
     :refused(refusal) => describe_refusal(game.board, refusal)
   }
 }

@@ -1,9 +1,11 @@
 import extra/tui { Run }
 import ./book
 import ./game { every_tug }
-import ./mechanism { Jam }
-import ./page { Color }
+import ./linkage { Link }
+import ./mechanism { Jam, slide }
+import ./page { Color, Fixing, Joint }
 import ./playing { played, reachable }
+import ./sketch { Sketch, piece, pivot }
 import ./solver { all_actions }
 
 test "all that can be said about a page fits in two rows" {
@@ -12,7 +14,14 @@ test "all that can be said about a page fits in two rows" {
   for board in reachable(book.pages[each(0..book.pages.size)]) {
     for action in all_actions {
       var next = copy board
-      texts.add(describe_deed(board.page, next.act(action)) catch e { describe_refusal(board, e) })
+      texts.add(
+        {
+          deed = next.act(action)
+          describe_deed(next, deed)
+        } catch e {
+          describe_refusal(board, e)
+        }
+      )
     }
   }
 
@@ -59,6 +68,72 @@ test "the words for every jam give its cause, and name just the pieces that are 
     expect text.starts_with("Nothing moves: ") and text.contains(reason)
     expect colors_in(text) == blamed.map(piece => board.page.pieces[piece].color)
   }
+}
+
+// Four strips that can't slide at all. The worm stands on a loose joint between the first two.
+const bench = Sketch {
+  map: """
+    @@**...................... ...a...b...c...d..........
+    .......................... ...a.1.b...c...d..........
+    .......................... ..........................
+    .......................... ..........................
+    .......................... ..........................
+    .......................... ..........................
+    .......................... ..........................
+    .......................... ..........................
+    .......................... ..........................
+    """,
+  pieces: List.filled(4, piece(:strip, :vertical, 0, 0)),
+  joints: [pivot('a', 'b', :unglued)],
+  spare_glue: 1,
+}.to_page()
+
+type Strip = Int where 0 <= it < 4
+data OtherJoint { first: Strip, second: Strip, reverses: Bool, fixing: Fixing }
+
+// Returns the board after the bench's loose joint is glued, and what's said about that.
+fn glue_bench(reverses: Bool, others: [OtherJoint]) -> (Board, Text) {
+  var page = Page { ..bench, start: Spot { side: :back, x: 2, y: 1 } }
+  page.joints[0].link.reverses = reverses
+  for other in others {
+    link = Link { first: other.first, second: other.second, reverses: other.reverses }
+    page.joints.push(Joint { link, x: 0, y: 8, starts_as: other.fixing })
+  }
+
+  var board = Board.new(page)
+  deed = board.act(:reglue) catch e { panic("the glue didn't take: {e}") }
+  (board, describe_deed(board, deed))
+}
+
+const warning =
+  "Glued, but the red and blue strips can't move now. The joints make a loop that fights itself."
+
+test "on any page, gluing warns just when the next pull would go both ways" (
+  reverses: Bool,
+  others: List<OtherJoint>,
+) {
+  (board, text) = glue_bench(reverses, others)
+  var fights = false
+  _ = slide(board.page, board.pose.offsets, board.pose.fixings, each(0, 1), each(-1, 1)) catch jam {
+    fights = jam.cause is :pulled_both_ways(_)
+  }
+
+  how = if reverses { "in opposite directions" } else { "together" }
+  promise = "Glued. The red and blue strips now move {how}."
+  expect text == if fights { warning } else { promise }
+}
+
+fn firm(first: Strip, second: Strip, reverses: Bool) -> OtherJoint {
+  OtherJoint { first, second, reverses, fixing: :firm }
+}
+
+test "gluing warns of a loop anywhere in its own mechanism, and of no other" {
+  long_loop = [firm(1, 2, false), firm(2, 3, true), firm(3, 0, false)]
+  knot = [firm(2, 3, false), firm(2, 3, true)]
+  expect glue_bench(false, long_loop).1 == warning
+  expect glue_bench(false, knot + [firm(each(0, 1), 2, false)]).1 == warning
+  expect glue_bench(true, long_loop).1.ends_with("now move in opposite directions.")
+  expect glue_bench(false, knot).1.ends_with("now move together.")
 }
 
 // No page of the book leads to this, but a new one could.
