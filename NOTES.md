@@ -6,8 +6,6 @@
   reverses a direction.
 - Should the book remember your page? The spec doesn't ask for it, so nothing is saved. And `q`,
   which is next to `w` and `a`, quits without asking, so one slip loses your place.
-- Should gluing warn that it makes a loop that fights itself? It doesn't. On page 5 it can say that
-  two strips "now move together" when another joint stops them. The next pull shows why.
 
 ## Rules that must always hold
 1. When I move a tab, everything that's linked to it moves exactly one step, each pivot reverses the
@@ -18,6 +16,8 @@
    with nothing underfoot.
 5. I never lose glue, and never get more than the page gave me.
 6. Whatever I've done, I can still reach the crane.
+7. I'm never told that glued strips now move when their joints fight, and never warned of a fight
+   that isn't there.
 
 ## Other rules
 - Bridges, wings, strips, flaps and loose pivots can be walked on. Towers, tabs and firm pivots can't.
@@ -28,6 +28,9 @@
 - A hole is closed while a piece lies across it on either side.
 - A loose joint takes one dab of glue, and only while it touches both of its strips. Peeling it
   gives the dab back. Glue stays on its own page.
+- Gluing warns if it leaves the joint's strips in a mechanism that any pull would pull both ways,
+  wherever in that mechanism the loop is. The glue still takes. A piece that's only blocked, or at
+  the end of its slot, gets no warning.
 - Space prefers the goal, then a hole, then a joint, then a tab.
 - Undo goes back as far as the opening of the page, and takes back a restart too.
 - A hint is the next push, pull, crawl or use of glue on the way that takes the fewest keys. It

@@ -242,6 +242,31 @@ fn follow_joints(page: Page, fixings: [Fixing], driver: Size, step: Step) -> Lis
   spread.steps
 }
 
+// The opposite pull is this one's mirror image, so the two suit the same joints.
+proof fn tears_either_way(page: Page, fixings: [Fixing], driver: Size, step: Step) {
+  claim if tears_a_joint(page, fixings, driver, step) {
+    tears_a_joint(page, fixings, driver, -step)
+  }
+
+  prove every steps: List<Step> {
+    if suits_joints(page, fixings, driver, -step, steps) {
+      suits_joints(page, fixings, driver, step, steps.map(each => -each))
+    }
+  }
+}
+
+// Whether this piece is in a mechanism whose joints make a loop that fights itself.
+pub fn fights_itself(page: Page, fixings: [Fixing], piece: Size) -> Bool {
+  require fixings.size == page.joints.size and piece < page.pieces.size
+  claim result == tears_a_joint(page, fixings, piece, 1)
+  claim result == tears_a_joint(page, fixings, piece, -1)
+
+  proof tears_either_way(page, fixings, piece, 1)
+  proof tears_either_way(page, fixings, piece, -1)
+  _ = follow_joints(page, fixings, piece, 1) catch _ { return true }
+  false
+}
+
 // Returns where this piece would run into a wall, a pivot or the edge of the page.
 fn find_obstacle(page: Page, piece: Piece, offset: Offset) -> Spot? {
   claim if result is some(spot) {

@@ -2,7 +2,7 @@
 import ./board { Action, Board, Deed, Refusal }
 import ./game { Game, nearest_action }
 import ./linkage { Step }
-import ./mechanism { Cause, tears_a_joint }
+import ./mechanism { Cause, fights_itself, tears_a_joint }
 import ./page { Direction, Page, Side, Spot }
 import ./solver { Move }
 
@@ -28,7 +28,7 @@ fn describe_steps(page: Page, driver: Size, steps: [Step]) -> Text {
 
 fn name_joined(page: Page, joint: Size) -> Text {
   link = page.joints[joint].link
-  "The {page.pieces[link.first].color} and {page.pieces[link.second].color} strips"
+  "{page.pieces[link.first].color} and {page.pieces[link.second].color} strips"
 }
 
 // Whether this text warns if a pull on this joint's strips would tear a joint, and promises that
@@ -55,12 +55,13 @@ fn describe_deed(board: Board, deed: Deed) -> Text {
   page = board.page
   match deed {
     :walked | :crawled => page.story
+    :glued(joint) if fights_itself(page, board.pose.fixings, page.joints[joint].link.first) => "Glued, but the {name_joined(page, joint)} can't move now. The joints make a loop that fights itself."
     :glued(joint) => {
       how = if page.joints[joint].link.reverses { "in opposite directions" } else { "together" }
-      "Glued. {name_joined(page, joint)} now move {how}."
+      "Glued. The {name_joined(page, joint)} now move {how}."
     }
     :peeled(joint) =>
-      "You peel off the glue, and keep it. {name_joined(page, joint)} come apart here."
+      "You peel off the glue, and keep it. The {name_joined(page, joint)} come apart here."
     :slid(driver, steps) => describe_steps(page, driver, steps)
   }
 }
