@@ -1,11 +1,7 @@
 # Notes
 
 ## Open questions
-- Should the back of a page be mirrored, as it is when you turn a real one over? It isn't. It's
-  drawn as if seen through the paper, so that left means left on both sides, and only a pivot ever
-  reverses a direction.
-- Should the book remember your page? The spec doesn't ask for it, so nothing is saved. And `q`,
-  which is next to `w` and `a`, quits without asking, so one slip loses your place.
+None.
 
 ## Rules that must always hold
 1. When I move a tab, everything that's linked to it moves exactly one step, each pivot reverses the
@@ -18,8 +14,12 @@
 6. Whatever I've done, I can still reach the crane.
 7. I'm never told that glued strips now move when their joints fight, and never warned of a fight
    that isn't there.
+8. While a page is open, no number of `q`s ends the game. Asking, and then staying, changes neither
+   my position nor what I can undo.
 
 ## Other rules
+- The back of a page isn't mirrored. It's drawn as if seen through the paper, so that left means
+  left on both sides, and only a pivot ever reverses a direction.
 - Bridges, wings, strips, flaps and loose pivots can be walked on. Towers, tabs and firm pivots can't.
 - The worm moves one step with the tab that it pushes or pulls, so it rides a piece that it stands
   on. If it would have nowhere to stand afterward, nothing moves.
@@ -38,3 +38,8 @@
   Stars mark where to do it, unless the worm is there already, and then the hint says so.
 - The game can be played without color. Bare paper has a dot, even under a slot, and a gap has none.
 - In a window that's too small, a notice takes the book's place. The keys still work.
+- Nothing is saved between runs. So on a page or its help, `q` asks before it quits, and says which
+  `--page` leads back. The question takes the place of the book, or of a small window's notice.
+- Only `y` or `Y` answers yes, and another `q` leaves the question up. Any other key, even Ctrl-Z or
+  Alt-Y, only takes it away, and leaves the page or the help as it was, with its words and marks.
+- On the cover and at the ending, `q` quits at once. Ctrl-C and signals do so everywhere.
