@@ -24,6 +24,8 @@ pub type Stage = cover | reading | help | ending
 
 pub type Game {
   pub readonly stage: Stage = :reading,
+  // Whether the question "Do you want to quit?" is up, in front of the stage.
+  pub readonly is_asking_to_quit: Bool = false,
   pub readonly page_number: PageNumber,
   pub readonly board: Board,
   pub readonly news: News = :story,
@@ -146,6 +148,9 @@ pub fn Game.open_page(edit self) {
 
   @stage = :reading
 }
+
+pub fn Game.ask_to_quit(edit self) { @is_asking_to_quit = true }
+pub fn Game.stay(edit self) { @is_asking_to_quit = false }
 
 pub fn Game.ask_for_hint(edit self) {
   claim @stands_as(old self)

@@ -11,24 +11,37 @@ with Env = FakeEnv.new(),
   Stdout, Console = FakeStdout.new(),
   Terminal = FakeTerminal.new()
 
-test "q quits, and the terminal is put back" {
-  // If the q were lost, the program would rightly keep running.
+test "q and then y quits, and the terminal is put back" {
+  // If a key were lost, the program would rightly keep running.
   run_as_written()
   Stdin.after(1s, " ")
   Stdin.after(2s, "q")
+  Stdin.after(3s, "y")
   expect main() == 0 and Terminal.mode is :normal
   expect Stdout.out.contains("Moat")
 }
 
-test "Ctrl-C isn't a success" {
+test "in a small window, q alone quits from the cover, and y has to follow it on a page" {
   run_as_written()
-  Stdin.after(1s, "\x03")
-  expect main() == 130
+  (Terminal.columns, Terminal.rows) = (40, 10)
+  (arguments, keys): (List<Text>, Text) = each(([], "q"), (["--page", "4"], "qy"))
+  Env.arguments = arguments
+  Stdin.after(1s, keys)
+  expect main() == 0 and Terminal.mode is :normal
+}
+
+test "Ctrl-C isn't a success, and doesn't wait for an answer" {
+  run_as_written()
+  Env.arguments = each([], ["--page", "2"])
+  Stdin.after(1s, each("", "?", "?q q"))
+  Stdin.after(2s, "\x03")
+  expect main() == 130 and Terminal.mode is :normal
 }
 
 test "the terminal is put back after SIGTERM" {
   run_as_written()  // If the signal were lost, the program would rightly keep running.
-  Signals.after(1s, :term)
+  Stdin.after(1s, each("", " q"))
+  Signals.after(2s, :term)
   _ = main()
   expect Terminal.mode is :normal and Signals.exit_signal == :term
 }
@@ -41,7 +54,7 @@ test "it says so if there's no terminal" {
 test "--page opens the book at a page" {
   run_as_written()
   Env.arguments = ["--page", "8"]
-  Stdin.after(1s, "q")
+  Stdin.after(1s, "qy")
   expect main() == 0 and Stdout.out.contains("Crane") and not Stdout.out.contains("bookworm")
 }
 

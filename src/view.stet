@@ -6,6 +6,7 @@ import ./game { Game }
 import ./layout { put_wrapped, screen_columns, screen_rows }
 import ./legend
 import ./page { Direction }
+import ./question
 import ./spread
 
 const slide_beat = 45ms
@@ -38,9 +39,10 @@ table direction_of(key: Key) -> Direction? {
 
 // Returns false for a key that the game doesn't use, so that Ctrl-C and the like still work.
 fn handle_key(edit game: Game, key: Key, mods: Mods) -> Bool {
+  if game.is_asking_to_quit { return handle_answer(edit game, key, mods) }
   if mods is not :plain | :shift { return false }
   if key is :char('q') {
-    ui.quit()
+    if game.stage is :cover | :ending { ui.quit() } else { game.ask_to_quit() }
     return true
   }
 
@@ -48,6 +50,18 @@ fn handle_key(edit game: Game, key: Key, mods: Mods) -> Bool {
     :reading => return handle_page_key(edit game, key, mods)
     :cover | :help => game.open_page()
     :ending => if key is :char('r') { game = Game.at_cover() }
+  }
+
+  true
+}
+
+// Takes every key but Ctrl-C, so that the one which closes the question does nothing else.
+fn handle_answer(edit game: Game, key: Key, mods: Mods) -> Bool {
+  match (key, mods) {
+    (:char('c'), :ctrl) => return false
+    (:char('y' | 'Y'), :plain | :shift) => ui.quit()
+    (:char('q'), :plain | :shift) => {}
+    else => game.stay()
   }
 
   true
@@ -73,6 +87,7 @@ fn handle_page_key(edit game: Game, key: Key, mods: Mods) -> Bool {
 }
 
 fn draw_centered(edit frame: Frame, game: Game, time: Duration) {
+  if game.is_asking_to_quit { return question.draw_question(edit frame, game.page_number) }
   if frame.columns < screen_columns or frame.rows < screen_rows {
     text = "The book needs {screen_columns} columns and {screen_rows} rows. Enlarge the window, or press q to quit."
     put_wrapped(edit frame, 0, 0, frame.columns, text, Style {})

@@ -9,6 +9,9 @@ const shift_up = "\x1b[1;2A"
 // On the first page, this walks to the cell above the tab.
 const to_tab = "ddwwwd"
 
+// On the last page, this reaches the crane.
+const to_crane = "wwwwddswdddsss awwwwd dsds wasd dddWas wdsswa dsWWWwaasssa aWWaassssd wddddddsd"
+
 fn render(edit session: ui.Session, edit game: Game) -> Frame {
   session.render((edit provider) => with ui.View = edit provider { show(edit game) })
 }
@@ -225,7 +228,6 @@ test "a hint or a look at the help leaves the page, and what can be undone, as t
 }
 
 test "the crane ends the book, beats her wings, and r starts it again" {
-  to_crane = "wwwwddswdddsss awwwwd dsds wasd dddWas wdsswa dsWWWwaasssa aWWaassssd wddddddsd"
   expect screen_after(8, to_crane).contains("Space: greet the crane")
 
   var game = game_after(8, "{to_crane} "), session = ui.Session.new((80, 24))
@@ -272,4 +274,71 @@ test "whatever is typed, undoing it all gives back the page" (
 test "a piece that's in the way is named, with the side that it's on" {
   screen = screen_after(7, "dd wwwdddaasss ddddwwwwa waDssDddddWW")
   expect screen.contains("the yellow strip would run into the blue strip, on the back.")
+}
+
+fn quits(take game: Game, keys: Str) -> Bool {
+  var session = ui.Session.new((80, 24))
+  session.send_keys(keys)
+  _ = render(edit session, edit game)
+  session.has_quit()
+}
+
+test "q asks first however often it's typed, and the key that stays does nothing else" {
+  expect not quits(Game.new(3), "sddqqq")
+  expect screen_after(3, "sddqqq").contains(each("want to quit?", "--page 3"))
+
+  (game, screen) = typed(3, "sddqqqw")
+  expect not screen.contains("--page")
+  expect game.board.page.terrain_at(game.board.pose.worm) is :hole
+  expect game_after(3, "sddqqqwu").board.pose.worm == game.board.pose.worm.toward(:left)
+}
+
+test "y quits, but only as an answer to the question" {
+  expect quits(Game.new(1), each("", "?", "hqny") + each("q", "qq") + each("y", "Y"))
+  expect not quits(Game.new(1), each("y", "hqny", "q\x1by", "q\x19"))
+  expect typed(1, "hqny") == typed(1, "h")
+}
+
+test "any other key goes back to the hint, the jam or the help that was showing" {
+  (page_number, keys): (PageNumber, Text) = each((1, "h"), (5, "ddwds"), (2, "?"))
+  key = each(
+    "n",
+    " ",
+    "u",
+    "r",
+    "h",
+    "?",
+    "Q",
+    "\r",
+    "\t",
+    "\x08",
+    "\x1a",
+    "\x1bq",
+    "\x1b[1;5C",
+    down,
+  )
+  expect typed(page_number, "{keys}q{key}") == typed(page_number, keys)
+}
+
+test "q quits at once on the cover and at the ending" {
+  expect quits(Game.at_cover(), "q") and quits(game_after(8, "{to_crane} "), "q")
+  expect not quits(Game.at_cover(), " q") and not quits(game_after(8, to_crane), "q")
+}
+
+test "the question names the page that's open now" {
+  expect screen_after(1, "{to_tab}sssdwwddddddssdd q").contains("--page 2")
+}
+
+test "the whole question can be read, even in a window that's too small for the book" {
+  var game = Game.new(4), session = ui.Session.new(each((80, 24), (40, 10), (80, 3), (20, 6)))
+  session.send_keys("q")
+  expect unwrapped(render(edit session, edit game).text())
+    == "Do you want to quit? Nothing is saved. Start with --page 4 to get back here. y: quit any other key: stay"
+}
+
+test "the question can be drawn on a screen of any size" (columns: u8, rows: u8) {
+  var game = Game.new(1), session = ui.Session.new((Int(columns), Int(rows)))
+  session.send_keys("q")
+  text = render(edit session, edit game).text()
+  expect text.contains("y: quit") or columns < 40 or rows < 3
 }
