@@ -149,6 +149,11 @@ pub fn Game.open_page(edit self) {
   @stage = :reading
 }
 
+// Whether this game is `before` in all but the question: the same stage, position, news and past.
+pub spec fn Game.is_as_left(self, before: Game) -> Bool {
+  identical(self, Game { ..before, is_asking_to_quit: @is_asking_to_quit })
+}
+
 pub fn Game.ask_to_quit(edit self) { @is_asking_to_quit = true }
 pub fn Game.stay(edit self) { @is_asking_to_quit = false }
 

@@ -37,8 +37,30 @@ table direction_of(key: Key) -> Direction? {
   else                               => none
 }
 
+// Whether the key is this letter, typed without Ctrl or Alt.
+spec fn is_letter(key: Key, mods: Mods, letter: Char) -> Bool {
+  key == :char(letter) and mods is :plain | :shift
+}
+
 // Returns false for a key that the game doesn't use, so that Ctrl-C and the like still work.
 fn handle_key(edit game: Game, key: Key, mods: Mods) -> Bool {
+  spec is_q = is_letter(key, mods, 'q')
+  spec is_yes = is_letter(key, mods, 'y') or is_letter(key, mods, 'Y')
+  spec is_ctrl_c = key == :char('c') and mods is :ctrl
+  spec was_asking = old game.is_asking_to_quit
+  spec has_open_page = (old game).stage is :reading | :help
+
+  // While a page is open, only a yes to the question quits. Elsewhere, q does.
+  claim (ui.quit called) == if was_asking { is_yes } else { is_q and not has_open_page }
+
+  // A q is all that brings the question up, and any other key that doesn't quit takes it away.
+  claim game.is_asking_to_quit
+    == if was_asking { is_q or is_yes or is_ctrl_c } else { is_q and has_open_page }
+
+  // Neither asking nor answering changes anything else, and Ctrl-C is always passed on.
+  claim if was_asking or is_q { game.is_as_left(old game) and result == not is_ctrl_c }
+  claim if is_ctrl_c { not result }
+
   if game.is_asking_to_quit { return handle_answer(edit game, key, mods) }
   if mods is not :plain | :shift { return false }
   if key is :char('q') {
