@@ -46,11 +46,17 @@ fn main() {
   var screen = tui.Pane.new(80, 24, 0)
   wait_for(terminal, edit screen, "open the book")
   terminal.add(" ".bytes)
-  for (title, keys) in walkthrough {
+  for at, (title, keys) in walkthrough {
     wait_for(terminal, edit screen, title)
 
     // A hint searches the whole page, which is the most work that a key can ask for.
     terminal.add("h".bytes)
+    wait_for(terminal, edit screen, "Hint: go to the stars")
+
+    // A slip onto q costs nothing, and the hint is still there afterward.
+    terminal.add("qqq".bytes)
+    wait_for(terminal, edit screen, "--page {at + 1}")
+    terminal.add("w".bytes)
     wait_for(terminal, edit screen, "Hint: go to the stars")
     terminal.add("{keys} ".bytes)
   }
