@@ -31,6 +31,17 @@ fn name_joined(page: Page, joint: Size) -> Text {
   "{page.pieces[link.first].color} and {page.pieces[link.second].color} strips"
 }
 
+fn describe_gluing(board: Board, joint: Size) -> Text {
+  link = board.page.joints[joint].link
+  strips = name_joined(board.page, joint)
+  if fights_itself(board.page, board.pose.fixings, link.first) {
+    return "Glued, but the {strips} can't move now. The joints make a loop that fights itself."
+  }
+
+  how = if link.reverses { "in opposite directions" } else { "together" }
+  "Glued. The {strips} now move {how}."
+}
+
 // Whether this text warns if a pull on this joint's strips would tear a joint, and promises that
 // they move if it wouldn't. That has to be so for either strip, pulled either way.
 spec fn is_true_of_gluing(text: Str, board: Board, joint: Size) -> Bool {
@@ -55,11 +66,7 @@ fn describe_deed(board: Board, deed: Deed) -> Text {
   page = board.page
   match deed {
     :walked | :crawled => page.story
-    :glued(joint) if fights_itself(page, board.pose.fixings, page.joints[joint].link.first) => "Glued, but the {name_joined(page, joint)} can't move now. The joints make a loop that fights itself."
-    :glued(joint) => {
-      how = if page.joints[joint].link.reverses { "in opposite directions" } else { "together" }
-      "Glued. The {name_joined(page, joint)} now move {how}."
-    }
+    :glued(joint) => describe_gluing(board, joint)
     :peeled(joint) =>
       "You peel off the glue, and keep it. The {name_joined(page, joint)} come apart here."
     :slid(driver, steps) => describe_steps(page, driver, steps)
