@@ -14,8 +14,15 @@ None.
 6. Whatever I've done, I can still reach the crane.
 7. I'm never told that glued strips now move when their joints fight, and never warned of a fight
    that isn't there.
-8. While a page is open, no number of `q`s ends the game. Asking, and then staying, changes neither
-   my position nor what I can undo.
+8. While a page or the contents is open, no number of `q`s ends the game. Asking, and then staying,
+   changes neither my position nor what I can undo.
+9. Leaving an unfinished page and coming back, by the contents or in a later run, changes nothing:
+   not the position, the glue, the count or what I can undo. Nothing that I do on one page changes
+   another.
+10. No bookmark, whatever is in it, gives me a position that play couldn't reach, at once or by
+    undoing.
+11. A page's best changes only when I finish it, never gets worse, and is never below the fewest
+    possible.
 
 ## Other rules
 - The back of a page isn't mirrored. It's drawn as if seen through the paper, so that left means
@@ -32,14 +39,40 @@ None.
   wherever in that mechanism the loop is. The glue still takes. A piece that's only blocked, or at
   the end of its slot, gets no warning.
 - Space prefers the goal, then a hole, then a joint, then a tab.
-- Undo goes back as far as the opening of the page, and takes back a restart too.
+- Undo goes back to when the page was first opened or last finished, and takes back a restart too.
+- Each step, push, pull, crawl, gluing or peeling is one move. Refusals, hints and turning the page
+  are none. A restart sets the count to 0, and undo brings back the count from before.
+- On the goal, "You made it in ..." takes the place of the story alone. A hint, a refusal or an undo
+  there still has its own words.
+- Space on the goal finishes the page. The count becomes its best, unless that's already lower, and
+  the page is as found again, with nothing to undo. The next page opens as it was left. Finishing
+  the last page makes page 1 the current one.
+- `c` opens the contents from a page, the cover or the ending, with the current page chosen, and
+  goes back to that screen unchanged. In the help, it only closes the help. No page is locked.
+- In the contents, a star marks a best that equals the fewest, and "in progress" marks a page with
+  anything to undo, even if that's only a restart.
 - A hint is the next push, pull, crawl or use of glue on the way that takes the fewest keys. It
   stays up while the worm only walks, until the worm bumps into something or reaches the goal.
   Stars mark where to do it, unless the worm is there already, and then the hint says so.
 - The game can be played without color. Bare paper has a dot, even under a slot, and a gap has none.
 - In a window that's too small, a notice takes the book's place. The keys still work.
-- Nothing is saved between runs. So on a page or its help, `q` asks before it quits, and says which
-  `--page` leads back. The question takes the place of the book, or of a small window's notice.
+- The bookmark keeps the current page, and each page's position, count, best, all that can be undone
+  and the way that the worm faces. It doesn't keep a hint or any other words.
+- Quitting, Ctrl-C, SIGTERM and closing the terminal lose nothing. A kill or a power cut loses at
+  most the last second of play, and never spoils the file.
+- A missing bookmark is a new book, and is made as the game starts. One that can't be read, is
+  empty, cut short or damaged, isn't a bookmark, breaks a rule or is in use by another game is named
+  on standard error with the reason, and left untouched. The game then ends with status 1.
+- With no home folder, or after a save fails, the page shows `Not saved` until a save works. Saving
+  is tried again twice a second. If the last try fails too, the game says why as it ends, with its
+  usual status.
+- A save never replaces a file that the game hasn't read or written, such as a bookmark on a disk
+  that's plugged in later. That counts as a failed save.
+- With 20,000 moves to undo, keys still answer at once, and the game starts within a second.
+- On a page, its help or the contents, `q` asks before it quits. It says "Your place is kept." once
+  everything is on the disk. After a failed save it says that nothing is saved, and which `--page`
+  leads back. While a slow disk is still saving, it says neither.
+- The question takes the place of the book, or of a small window's notice.
 - Only `y` or `Y` answers yes, and another `q` leaves the question up. Any other key, even Ctrl-Z or
-  Alt-Y, only takes it away, and leaves the page or the help as it was, with its words and marks.
+  Alt-Y, only takes it away, and leaves the screen behind it as it was, with its words and marks.
 - On the cover and at the ending, `q` quits at once. Ctrl-C and signals do so everywhere.
