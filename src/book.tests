@@ -41,7 +41,7 @@ test "Space crawls or uses glue wherever the rules allow it" {
       _ = next.act(action) catch _ { continue }
       var reading = game.showing(board)
       reading.do_nearest_action()
-      expect reading.board.pose == next.pose
+      expect reading.board().pose == next.pose
     }
   }
 }

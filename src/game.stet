@@ -3,6 +3,7 @@ import ./board { Action, Board, Deed, Refusal }
 import ./book
 import ./page { Direction }
 import ./solver { Move }
+import ./trail { Trail }
 
 pub type PageNumber = Int
   where 1 <= it <= book.pages.size, "must be a page of the book, from 1 to 8"
@@ -27,28 +28,25 @@ pub type Game {
   // Whether the question "Do you want to quit?" is up, in front of the stage.
   pub readonly is_asking_to_quit: Bool = false,
   pub readonly page_number: PageNumber,
-  pub readonly board: Board,
+  pub readonly trail: Trail,
   pub readonly news: News = :story,
   pub readonly facing: Direction = :right,
   // How much of the last slide is still to be shown. The board is already at its end.
   pub readonly lag: Lag = 0,
-  // The boards that `undo` goes back through, oldest first.
-  past: List<Board> = [],
 }
-  // Neither the board nor one that undo goes back to is ever from another page.
-  claim @board.page == book.pages[@page_number - 1]
-  claim every earlier in @past { earlier.page == @board.page }
+  claim @trail.board.page == book.pages[@page_number - 1]
   // News of a gluing is never left up once that joint has come apart.
-  claim if @news is :did(:glued(joint)) { @board.pose.fixings.get(joint) == :glued }
+  claim if @news is :did(:glued(joint)) { @trail.board.pose.fixings.get(joint) == :glued }
 
 pub fn Game.new(page_number: PageNumber) -> Game {
-  claim result.page_number == page_number and result.board.is_as_found() and result.past.is_empty()
+  claim result.page_number == page_number and not result.trail.can_undo()
 
-  Game { page_number, board: Board.new(book.pages[page_number - 1]) }
+  Game { page_number, trail: Trail.new(book.pages[page_number - 1]) }
 }
 
 pub fn Game.at_cover() -> Game { Game { ..Game.new(1), stage: :cover } }
 
+pub fn Game.board(self) -> read Board { @trail.board }
 pub fn Game.is_on_last_page(self) -> Bool { @page_number == book.pages.size }
 
 // Returns the board that Board.act gives for this action, and what it reports. Claims use this,
@@ -61,14 +59,12 @@ fn tried(take board: Board, action: Action) -> (Board, News) {
 // Whether this game has the same position as `before`, and undo would go back through the same
 // ones.
 spec fn Game.stands_as(self, before: Game) -> Bool {
-  @page_number == before.page_number
-    and identical(@board, before.board)
-    and identical(@past, before.past)
+  @page_number == before.page_number and identical(@trail, before.trail)
 }
 
 // Whether this game is what comes of taking the action in `before`.
 spec fn Game.comes_from(self, before: Game, action: Action) -> Bool {
-  (board, report) = tried(before.board, action)
+  (board, report) = tried(before.board(), action)
 
   // The player is told what the rules reported. Only a plain step or a crawl goes without saying.
   is_told = if report is :did(:walked | :crawled) {
@@ -81,53 +77,42 @@ spec fn Game.comes_from(self, before: Game, action: Action) -> Bool {
   can_go_back = if @news is :refused(_) {
     @stands_as(before)
   } else {
-    identical(@past, before.past + [before.board])
+    @trail.follows(before.trail, :act(action))
   }
 
-  identical(@board, board) and is_told and can_go_back
+  identical(@board(), board) and is_told and can_go_back
 }
 
 pub fn Game.act(edit self, action: Action) {
   claim @comes_from(old self, action)
   claim @page_number == old @page_number and @stage == old @stage
 
-  before = @board
   if action is :walk(direction) { @facing = direction }
-  deed = @board.act(action) catch refusal {
+  deed = @trail.act(action) catch refusal {
     @news = :refused(refusal)
     return
   }
 
-  @past.push(before)
   if deed is :slid(_, _) { @lag = 2 }
 
   // A hint stays up while the worm walks to it.
-  if deed is :walked and @news is :hint(_) and not @board.is_finished() { return }
+  if deed is :walked and @news is :hint(_) and not @board().is_finished() { return }
   @news = if deed is :walked | :crawled { :story } else { :did(deed) }
 }
 
 pub fn Game.undo(edit self) {
   claim @page_number == old @page_number
-  claim if (old @past).is_empty() {
-    identical(@board, old @board) and @past.is_empty()
-  } else {
-    identical(@past + [@board], old @past)
-  }
+  claim @trail.is_undone_from(old @trail)
 
-  if @past.pop() is some(board) {
-    @board = board
-    @news = :undid
-  } else {
-    @news = :nothing_to_undo
-  }
+  @news = if @trail.undo() { :undid } else { :nothing_to_undo }
 }
 
 // Puts the page back as it was found. This can be undone too.
 pub fn Game.restart(edit self) {
-  claim @page_number == old @page_number and @board.is_as_found()
-  claim identical(@past, old @past + [old @board])
+  claim @page_number == old @page_number and @board().is_as_found()
+  claim @trail.follows(old @trail, :restart)
 
-  @past.push(replace(edit @board, Board.new(book.pages[@page_number - 1])))
+  @trail.restart()
   @news = :restarted
 }
 
@@ -160,7 +145,7 @@ pub fn Game.stay(edit self) { @is_asking_to_quit = false }
 pub fn Game.ask_for_hint(edit self) {
   claim @stands_as(old self)
 
-  @news = :hint(solver.hint(@board))
+  @news = :hint(solver.hint(@board()))
 }
 
 // Returns the one thing that the worm would do here if it were just told to get on with it.
@@ -178,25 +163,25 @@ fn can_pull(board: Board, direction: Direction) -> Bool {
 
 pub fn Game.do_nearest_action(edit self) {
   // The goal, and nothing else, leads to the next page or ends the book.
-  claim if old @board.pose.worm != old @board.page.goal {
+  claim if (old self).board().pose.worm != (old self).board().page.goal {
     @page_number == old @page_number and @stage == old @stage
   } else if old @page_number < book.pages.size {
-    @page_number == old @page_number + 1 and @board.is_as_found() and @stage is :reading
+    @page_number == old @page_number + 1 and @board().is_as_found() and @stage is :reading
   } else {
     @stage is :ending
   }
 
   // Anywhere else, it's an action like any other.
-  claim if old @board.pose.worm != old @board.page.goal {
-    if nearest_action(old @board) is some(action) {
+  claim if (old self).board().pose.worm != (old self).board().page.goal {
+    if nearest_action((old self).board()) is some(action) {
       @comes_from(old self, action)
     } else {
       @stands_as(old self)
     }
   }
 
-  if @board.is_finished() { return @turn_page() }
-  if nearest_action(@board) is some(action) { @act(action) } else { @news = :refused(:no_tab) }
+  if @board().is_finished() { return @turn_page() }
+  if nearest_action(@board()) is some(action) { @act(action) } else { @news = :refused(:no_tab) }
 }
 
 fn Game.turn_page(edit self) {

@@ -5,7 +5,7 @@ import ./solver { all_actions }
 // Returns a game that has this board of the book open, with nothing to tell.
 pub fn showing(take board: Board) -> Game {
   at = book.pages.find_where(page => page.title == board.page.title) else panic("no such page")
-  Game { page_number: at + 1, board }
+  Game { page_number: at + 1, trail: trail.starting_at(board) }
 }
 
 // Returns the board before, and the game after, each push or pull that slides or jams on this page.

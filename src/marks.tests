@@ -54,12 +54,12 @@ test "after every slide, the arrows show on both sides just how the pieces went"
   for (before, after) in every_tug(book.pages[each(0..book.pages.size)]) {
     if after.news is not :did(:slid(_, _)) { continue }
     var due = Set<(Size, Side, Direction)>()
-    for index, offset in after.board.pose.offsets {
+    for index, offset in after.board().pose.offsets {
       due.extend(arrows_due(before, index, offset - before.pose.offsets[index]))
     }
 
-    marks = marks_for(after.board, after.news)
-    expect read_arrows(after.board, marks) == due and marks.all(each => each.kind is :arrow(_))
+    marks = marks_for(after.board(), after.news)
+    expect read_arrows(after.board(), marks) == due and marks.all(each => each.kind is :arrow(_))
   }
 }
 

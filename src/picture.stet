@@ -80,14 +80,14 @@ fn Painter.draw_marks(edit self, marks: [Mark]) {
 // Draws what follows as far behind this piece's place as it is in a slide that's being shown.
 fn Painter.trail(edit self, game: Game, piece: Size) {
   thirds = if game.news is :did(:slid(_, steps)) { -Int(steps[piece]) * game.lag } else { 0 }
-  @shift = match game.board.page.pieces[piece].axis {
+  @shift = match game.board().page.pieces[piece].axis {
     :horizontal => (thirds * cell_columns / 3, 0)
     :vertical => (0, thirds * cell_rows / 3)
   }
 }
 
 pub fn draw_side(game: Game, side: Side) -> Sheet {
-  board = game.board
+  board = game.board()
   var painter = Painter { side, sheet: Sheet.new(side_columns, side_rows) }
   painter.draw_terrain(board)
   for piece in board.page.pieces { painter.draw_slot(board, piece) }

@@ -9,13 +9,15 @@ import ./picture { side_columns, side_rows }
 import ./words
 
 const spine_columns = 2
+const moves_column = 15
 const news_row = side_rows + 2
 const keys = "arrows move/push  Shift+arrow pull  u undo  r restart  h hint  ? help  q quit"
 
 pub fn draw_page(edit frame: Frame, game: Game) {
   frame.put(1, 0, "Page {game.page_number} of {book.pages.size}", Style { dim: true })
-  put_centered(edit frame, screen_columns / 2, 0, game.board.page.title, Style { bold: true })
-  draw_glue(edit frame, game.board.pose)
+  frame.put(moves_column, 0, "Moves {game.trail.moves}", Style {})
+  put_centered(edit frame, screen_columns / 2, 0, game.board().page.title, Style { bold: true })
+  draw_glue(edit frame, game.board().pose)
   for side in Side.all { draw_side(edit frame, game, side) }
   for row in 0..side_rows { frame.put(side_columns, 2 + row, "▕▏", Style { dim: true }) }
 
@@ -38,7 +40,7 @@ fn draw_glue(edit frame: Frame, pose: Pose) {
 
 fn draw_side(edit frame: Frame, game: Game, side: Side) {
   column = Int(side) * (side_columns + spine_columns)
-  is_here = game.board.pose.worm.side == side
+  is_here = game.board().pose.worm.side == side
   label = if is_here { " {side.name.upper_ascii()}: you are here " } else { "{side}" }
   style = Style { reverse: is_here, dim: not is_here }
   put_centered(edit frame, column + side_columns / 2, 1, label, style)

@@ -53,7 +53,7 @@ fn place_of(side: Side, x: Int, y: Int) -> Place {
 // slide.
 fn shifted(game: Game, piece: Size, place: Place, offset: Int) -> Place {
   :did(:slid(_, steps)) = game.news else panic("there's no slide")
-  match game.board.page.pieces[piece].axis {
+  match game.board().page.pieces[piece].axis {
     :horizontal => (place.0 + 3 * offset - steps[piece] * [0, 1, 2][game.lag], place.1)
     :vertical => (place.0, place.1 + 2 * offset - steps[piece] * [0, 0, 1][game.lag])
   }
@@ -75,10 +75,10 @@ fn every_slide(page_number: PageNumber) -> List<Game> {
 
 fn expect_pieces_in_place(game: Game, screen: [List<Dot>]) {
   var colors = Map<Place, Color>()
-  for index, piece in game.board.page.pieces {
+  for index, piece in game.board().page.pieces {
     for part in piece.parts {
       start = place_of(part.side, part.x, part.y)
-      (column, row) = shifted(game, index, start, game.board.pose.offsets[index])
+      (column, row) = shifted(game, index, start, game.board().pose.offsets[index])
       for at in 0..6 { colors[(column + at % 3, row + at / 3)] = piece.color }
     }
   }
@@ -99,24 +99,24 @@ table joint_glyph(is_pivot: Bool, fixing: Fixing) -> Char {
 }
 
 fn expect_joints_in_place(game: Game, screen: [List<Dot>]) {
-  for index, joint in game.board.page.joints {
+  for index, joint in game.board().page.joints {
     start = place_of(:back, joint.x, joint.y)
     owner = joint.link.first
     (column, row) = if joint.link.reverses {
       start
     } else {
-      shifted(game, owner, start, game.board.pose.offsets[owner])
+      shifted(game, owner, start, game.board().pose.offsets[owner])
     }
 
     dot = screen[row][column + 1]
     expect dot.is_overlaid()
-      or dot.glyph == joint_glyph(joint.link.reverses, game.board.pose.fixings[index])
+      or dot.glyph == joint_glyph(joint.link.reverses, game.board().pose.fixings[index])
   }
 }
 
 fn expect_worm_in_place(game: Game, screen: [List<Dot>]) {
   :did(:slid(driver, _)) = game.news else panic("there's no slide")
-  worm = game.board.pose.worm
+  worm = game.board().pose.worm
   for side in Side.all {
     (column, row) = shifted(game, driver, place_of(side, worm.x, worm.y), 0)
     eye = if side == worm.side { 'o' } else { '°' }
@@ -156,7 +156,7 @@ test "the cross that explains a jam can always be seen" {
 // is sent to them, or the worm is there already and no stars are spoken of.
 fn expect_hint_leads_to(game: Game, spot: Spot) {
   text = words.news(game)
-  expect text.starts_with("Hint: ") and text.contains("stars") == (game.board.pose.worm != spot)
+  expect text.starts_with("Hint: ") and text.contains("stars") == (game.board().pose.worm != spot)
   if text.contains("stars") {
     (column, row) = place_of(spot.side, spot.x, spot.y)
     expect read_screen(game)[row + 1][column..column + 3].all(dot => dot.glyph == '*')
@@ -166,10 +166,10 @@ fn expect_hint_leads_to(game: Game, spot: Spot) {
 test "hints lead all the way through each page, and only speak of stars that can be seen" {
   set_time_limit(120s)
   var game = Game.new(each(1..=book.pages.size))
-  while not game.board.is_finished() {
+  while not game.board().is_finished() {
     game.ask_for_hint()
-    moves = solve(game.board) else panic("there's no way")
-    target = moves.first_where(move => move.deed is not :walked)?.from else game.board.page.goal
+    moves = solve(game.board()) else panic("there's no way")
+    target = moves.first_where(move => move.deed is not :walked)?.from else game.board().page.goal
     for move in moves {
       expect_hint_leads_to(game, target)
       game.act(move.action)
@@ -178,7 +178,7 @@ test "hints lead all the way through each page, and only speak of stars that can
   }
 
   game.ask_for_hint()
-  expect_hint_leads_to(game, game.board.page.goal)
+  expect_hint_leads_to(game, game.board().page.goal)
 }
 
 type Ground = paper | hole | gap | wall | goal
@@ -195,7 +195,7 @@ fn Dot.ground(self) -> Ground {
 
 test "both sides show the ground as it is, and each hole in the same place" {
   opened = Game.new(each(1..=book.pages.size))
-  board = opened.board
+  board = opened.board()
   screen = read_screen(opened)
   for side in Side.all {
     for y in 0..9 {

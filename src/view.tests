@@ -38,7 +38,7 @@ test "a push says how each piece moved" {
 
 test "Space, Shift and a capital all pull" {
   expect screen_after(1, "{to_tab}s").contains("Space: pull the tab up")
-  expect game_after(1, "{to_tab}s{each(" ", "W", shift_up)}").board.pose.offsets == [0, 0]
+  expect game_after(1, "{to_tab}s{each(" ", "W", shift_up)}").board().pose.offsets == [0, 0]
 }
 
 test "each arrow and letter walks its own way, and pulls with Shift" {
@@ -49,8 +49,9 @@ test "each arrow and letter walks its own way, and pulls with Shift" {
     (Direction.left, "a", "D"),
   )
 
-  worm = game_after(1, "d").board.pose.worm
-  expect game_after(1, "d" + each(letter, "\x1b[{code}")).board.pose.worm == worm.toward(direction)
+  worm = game_after(1, "d").board().pose.worm
+  expect game_after(1, "d" + each(letter, "\x1b[{code}")).board().pose.worm
+    == worm.toward(direction)
 
   // These keys lead to where a tab can be pulled that way.
   (page_number, to_pull): (PageNumber, Text) = match direction {
@@ -60,13 +61,15 @@ test "each arrow and letter walks its own way, and pulls with Shift" {
     :left => (4, "wdddddddd")
   }
 
-  var pulled = game_after(page_number, to_pull).board
+  var pulled = copy game_after(page_number, to_pull).board()
   expect pulled.act(:pull(direction)) is :slid(0, _)
   key = each(letter.upper_ascii(), "\x1b[1;2{code}")
-  expect game_after(page_number, to_pull + key).board == pulled
+  expect game_after(page_number, to_pull + key).board() == pulled
 }
 
-test "Enter does what Space does" { expect game_after(2, "dww\r").board.pose.worm.side is :back }
+test "Enter does what Space does" {
+  expect game_after(2, "dww\r").board().pose.worm.side is :back
+}
 
 test "a key does what its letter does, in each way that terminals send it" {
   (letter, code) = each(
@@ -93,7 +96,7 @@ test "the keys still work in a window that's too small" {
   var game = Game.new(1), session = ui.Session.new((60, 10))
   session.send_keys("d")
   expect render(edit session, edit game).text().contains("Enlarge the window")
-  expect game.board == game_after(1, "d").board
+  expect game.board() == game_after(1, "d").board()
 }
 
 test "a refusal says why" {
@@ -163,23 +166,23 @@ test "a piece that's pulled both ways is named, and has both arrows" {
   expect screen_after(5, "ddwds").contains("Nothing moves: the blue tower is pulled both ways")
   game = game_after(5, "ddwds")
   on_tower =
-    marks_for(game.board, game.news).filter(mark => mark.spot.side is :front and mark.spot.x == 5)
+    marks_for(game.board(), game.news).filter(mark => mark.spot.side is :front and mark.spot.x == 5)
   expect on_tower.map(mark => mark.kind) == [:arrow(:up), :arrow(:down)]
 }
 
 test "u takes back one action at a time, glue included, and passes over refusals" {
-  expect game_after(1, "{to_tab}ssssu").board == game_after(1, "{to_tab}ss").board
-  expect game_after(5, "ddww dd {each("u", "\x7f")}").board == game_after(5, "ddww dd").board
+  expect game_after(1, "{to_tab}ssssu").board() == game_after(1, "{to_tab}ss").board()
+  expect game_after(5, "ddww dd {each("u", "\x7f")}").board() == game_after(5, "ddww dd").board()
   expect screen_after(1, "duu").contains("nothing to undo")
 }
 
 test "Backspace undoes on a terminal that sends it as Ctrl-H" {
-  expect game_after(1, "d\x08").board == Game.new(1).board
+  expect game_after(1, "d\x08").board() == Game.new(1).board()
 }
 
 test "r starts the page again, and can itself be undone" {
-  expect game_after(5, "ddww dd r").board == Game.new(5).board
-  expect game_after(5, "ddww dd ru").board == game_after(5, "ddww dd ").board
+  expect game_after(5, "ddww dd r").board() == Game.new(5).board()
+  expect game_after(5, "ddww dd ru").board() == game_after(5, "ddww dd ").board()
 }
 
 test "a hint says where to go, and stays until the worm does something there" {
@@ -202,7 +205,7 @@ test "a hint says what to do, and its stars are on the cell to do it from" {
 
   (game, screen) = typed(page_number, "{keys}h")
   expect screen.contains(words)
-  expect marks_for(game.board, game.news) == [Mark { spot: Spot { side, x, y }, kind: :star }]
+  expect marks_for(game.board(), game.news) == [Mark { spot: Spot { side, x, y }, kind: :star }]
 }
 
 test "a hint doesn't send the worm to where it's already standing" {
@@ -218,13 +221,13 @@ test "a hint doesn't send the worm to where it's already standing" {
 test "? shows the help, and the key that closes it does nothing else" {
   expect screen_after(1, "?").contains("How a pop-up page works")
   expect screen_after(1, "?d").contains("The Moat")
-  expect game_after(1, "?d").board == Game.new(1).board
+  expect game_after(1, "?d").board() == Game.new(1).board()
 }
 
 test "a hint or a look at the help leaves the page, and what can be undone, as they were" {
   aside = each("h", "? ", "?u", "?r")
-  expect game_after(5, "ddww dd {aside}").board == game_after(5, "ddww dd ").board
-  expect game_after(5, "ddww dd {aside}uuuu").board == game_after(5, "ddww").board
+  expect game_after(5, "ddww dd {aside}").board() == game_after(5, "ddww dd ").board()
+  expect game_after(5, "ddww dd {aside}uuuu").board() == game_after(5, "ddww").board()
 }
 
 test "the crane ends the book, beats her wings, and r starts it again" {
@@ -268,7 +271,7 @@ test "whatever is typed, undoing it all gives back the page" (
   var text = ""
   for choice in choices { text.push(keys[choice % keys.size]) }
   game = game_after(page_number, text + "u".repeat(text.size))
-  expect game.board == Game.new(game.page_number).board
+  expect game.board() == Game.new(game.page_number).board()
 }
 
 test "a piece that's in the way is named, with the side that it's on" {
@@ -289,8 +292,8 @@ test "q asks first however often it's typed, and the key that stays does nothing
 
   (game, screen) = typed(3, "sddqqqw")
   expect not screen.contains("--page")
-  expect game.board.page.terrain_at(game.board.pose.worm) is :hole
-  expect game_after(3, "sddqqqwu").board.pose.worm == game.board.pose.worm.toward(:left)
+  expect game.board().page.terrain_at(game.board().pose.worm) is :hole
+  expect game_after(3, "sddqqqwu").board().pose.worm == game.board().pose.worm.toward(:left)
 }
 
 test "y quits, but only as an answer to the question" {
@@ -341,4 +344,24 @@ test "the question can be drawn on a screen of any size" (columns: u8, rows: u8)
   session.send_keys("q")
   text = render(edit session, edit game).text()
   expect text.contains("y: quit") or columns < 40 or rows < 3
+}
+
+fn moves_after(page_number: PageNumber, keys: Str) -> Int? {
+  (try screen_after(page_number, keys).lines()[0].cut_text("Moves ").1).cut(' ').0.to_int()
+}
+
+test "the top line counts moves, and undo brings back the count from before" {
+  (keys, moves) = each(("", 9), ("hu", 8), ("hur", 0), ("huru", 8), ("hurd", 1))
+  expect moves_after(1, "awwdwddsss{keys}") == moves
+  expect game_after(1, "awwdwddssshuru").board().pose.offsets == [2, -2]
+}
+
+test "a pull, a crawl, a gluing and a peeling are one move each" {
+  expect moves_after(1, "{to_tab}s{each(" ", "W")}") == 8
+  (keys, moves) = each(("wwdd ", 5), ("wwdd dd ", 8), ("wwdd dd  ", 9))
+  expect moves_after(5, keys) == moves
+}
+
+test "refusals, hints, the help and the question are no moves" {
+  expect moves_after(1, "{to_tab}sss{each("s", "A", "h", "?d", "qd")}") == 9
 }

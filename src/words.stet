@@ -156,7 +156,7 @@ fn describe_leaving(game: Game) -> Str {
 
 // The worm hides the stars when it stands on them, so then they aren't spoken of.
 fn describe_hint(game: Game, next: Move?) -> Text {
-  board = game.board
+  board = game.board()
   match next {
     some(move) if move.from == board.pose.worm => "from here, {describe_move(board.page, move)}"
     some(move) => "go to the stars, and {describe_move(board.page, move)}"
@@ -166,16 +166,16 @@ fn describe_hint(game: Game, next: Move?) -> Text {
 }
 
 pub fn news(game: Game) -> Text {
-  claim if game.news is :did(:glued(joint)) { is_true_of_gluing(result, game.board, joint) }
+  claim if game.news is :did(:glued(joint)) { is_true_of_gluing(result, game.board(), joint) }
 
   match game.news {
-    :story => game.board.page.story
+    :story => game.board().page.story
     :undid => "Undone."
     :nothing_to_undo => "There's nothing to undo on this page."
     :restarted => "The page folds shut, and opens as you found it. Press u if you didn't mean that."
     :hint(move) => "Hint: {describe_hint(game, move)}."
-    :did(deed) => describe_deed(game.board, deed)
-    :refused(refusal) => describe_refusal(game.board, refusal)
+    :did(deed) => describe_deed(game.board(), deed)
+    :refused(refusal) => describe_refusal(game.board(), refusal)
   }
 }
 
@@ -195,6 +195,6 @@ fn describe_action(board: Board, action: Action) -> Text {
 
 // Says what Space would do.
 pub fn prompt(game: Game) -> Text? {
-  if game.board.is_finished() { return describe_leaving(game) }
-  describe_action(game.board, try nearest_action(game.board))
+  if game.board().is_finished() { return describe_leaving(game) }
+  describe_action(game.board(), try nearest_action(game.board()))
 }

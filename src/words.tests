@@ -42,7 +42,7 @@ test "the words for every slide name just the pieces that moved, and the way tha
     }
 
     for at, piece in before.page.pieces {
-      change = after.board.pose.offsets[at] - before.pose.offsets[at]
+      change = after.board().pose.offsets[at] - before.pose.offsets[at]
       (back, forth) = if piece.axis is :vertical { ("up", "down") } else { ("left", "right") }
       if change != 0 {
         moved[piece.color] = if change < 0 { back } else { forth }

@@ -1,0 +1,79 @@
+// A position on a page, with the way that led to it. A Trail can only be made by playing, and the
+// claim on it says so.
+import ./board { Action, Board, Deed, Refusal }
+import ./page { Page }
+
+// Something that can be undone.
+pub type Turn = act(Action) | restart
+
+pub type Trail {
+  pub readonly board: Board,
+  // The moves since the page was last as found.
+  pub readonly moves: Size,
+  // The last turn, and the trail before it. The screen copies the game for each key, so the past is
+  // shared to keep that quick however long it is.
+  pub readonly came_by: (Turn, Frozen<Trail>)?,
+}
+  // The same holds of the earlier trail, and so of every position that undo can go back to.
+  claim match @came_by {
+    none => @board.is_as_found() and @moves == 0
+    some((:restart, before)) =>
+      @board.page == before.board.page and @board.is_as_found() and @moves == 0
+    some((:act(action), before)) =>
+      identical(board_after(before.board, action), @board) and @moves == before.moves + 1
+  }
+
+// Returns the board that Board.act gives for this action, or none if it's refused. Claims use this,
+// since they can't call a function that edits.
+fn board_after(take board: Board, action: Action) -> Board? {
+  _ = board.act(action) catch _ { return none }
+  board
+}
+
+pub fn Trail.new(take page: Page) -> Trail {
+  claim result.board.page == old page and not result.can_undo()
+
+  Trail { board: Board.new(page), moves: 0, came_by: none }
+}
+
+pub fn Trail.can_undo(self) -> Bool { @came_by is not none }
+
+// Whether this trail is `before` and then this one turn.
+pub spec fn Trail.follows(self, before: Trail, turn: Turn) -> Bool {
+  @came_by is some((last, earlier)) and last == turn and identical(earlier.value, before)
+}
+
+// Does what's asked, or fails with a Refusal.
+pub fn Trail.act(edit self, action: Action) -> Deed {
+  claim if fails { identical(self, old self) } else { @follows(old self, :act(action)) }
+
+  var board = copy @board
+  deed = board.act(action)
+  self = Trail { board, moves: @moves + 1, came_by: (:act(action), Frozen.of(self)) }
+  deed
+}
+
+// Puts the page back as it was found. This can be undone too.
+pub fn Trail.restart(edit self) {
+  claim @follows(old self, :restart)
+
+  self = Trail {
+    board: Board.new(copy @board.page.value),
+    moves: 0,
+    came_by: (:restart, Frozen.of(self)),
+  }
+}
+
+// Whether this trail is `later` without its last turn, or is `later` itself if that had none.
+pub spec fn Trail.is_undone_from(self, later: Trail) -> Bool {
+  if later.came_by is some((turn, _)) { later.follows(self, turn) } else { identical(self, later) }
+}
+
+// Returns false if there's nothing to undo.
+pub fn Trail.undo(edit self) -> Bool {
+  claim @is_undone_from(old self) and result == (old self).can_undo()
+
+  (_, before) = @came_by else return false
+  self = copy before.value
+  true
+}
