@@ -1,6 +1,8 @@
 // The pages of the book, in order. sketch.stet says how to read a map.
+import ./board { Board }
 import ./page { Page }
 import ./sketch { Sketch, flap, piece, pivot }
+import ./solver
 
 pub const pages: List<Page> = [
   moat,
@@ -12,6 +14,11 @@ pub const pages: List<Page> = [
   harbor,
   crane,
 ].map(each => each.to_page())
+
+// The fewest moves that finish each page, which are worked out as the program is built.
+pub const fewest_moves: List<Size> = pages.map(page => {
+  (solver.solve(Board.new(page)) else panic("a page can't be finished")).size
+})
 
 const moat = Sketch {
   title: "The Moat",

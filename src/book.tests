@@ -104,3 +104,5 @@ test "joined pieces slide along the same axis" {
     expect page.pieces[joint.link.first].axis == page.pieces[joint.link.second].axis
   }
 }
+
+expect fewest_moves == [22, 44, 44, 68, 70, 66, 76, 79]

@@ -9,6 +9,10 @@ const shift_up = "\x1b[1;2A"
 // On the first page, this walks to the cell above the tab.
 const to_tab = "ddwwwd"
 
+// These reach the first page's goal in the fewest moves, and in two more.
+const moat_in_22 = "wwdwddssswwddddddssddd"
+const moat_in_24 = "da{moat_in_22}"
+
 // On the last page, this reaches the crane.
 const to_crane = "wwwwddswdddsss awwwwd dsds wasd dddWas wdsswa dsWWWwaasssa aWWaassssd wddddddsd"
 
@@ -364,4 +368,12 @@ test "a pull, a crawl, a gluing and a peeling are one move each" {
 
 test "refusals, hints, the help and the question are no moves" {
   expect moves_after(1, "{to_tab}sss{each("s", "A", "h", "?d", "qd")}") == 9
+}
+
+test "on the goal, the story gives way to the count and the fewest possible" {
+  screen = screen_after(1, each("", "h") + moat_in_24)
+  expect screen.contains("You made it in 24 moves. The fewest possible is 22.")
+  expect not screen.contains("slipped downstream")
+  expect screen_after(1, "{moat_in_24}a").contains("slipped downstream")
+  expect screen_after(8, to_crane).contains("You made it in 79 moves. The fewest possible is 79.")
 }

@@ -1,5 +1,6 @@
 // Everything that the game says about a page.
 import ./board { Action, Board, Deed, Refusal }
+import ./book
 import ./game { Game, nearest_action }
 import ./linkage { Step }
 import ./mechanism { Cause, fights_itself, tears_a_joint }
@@ -165,10 +166,16 @@ fn describe_hint(game: Game, next: Move?) -> Text {
   }
 }
 
+fn describe_arrival(game: Game) -> Text {
+  fewest = book.fewest_moves[game.page_number - 1]
+  "You made it in {game.trail.moves} moves. The fewest possible is {fewest}."
+}
+
 pub fn news(game: Game) -> Text {
   claim if game.news is :did(:glued(joint)) { is_true_of_gluing(result, game.board(), joint) }
 
   match game.news {
+    :story if game.board().is_finished() => describe_arrival(game)
     :story => game.board().page.story
     :undid => "Undone."
     :nothing_to_undo => "There's nothing to undo on this page."
