@@ -15,6 +15,8 @@ pub const pages: List<Page> = [
   crane,
 ].map(each => each.to_page())
 
+pub type PageNumber = Int where 1 <= it <= pages.size, "must be a page of the book, from 1 to 8"
+
 // The fewest moves that finish each page, which are worked out as the program is built.
 pub const fewest_moves: List<Size> = pages.map(page => {
   (solver.solve(Board.new(page)) else panic("a page can't be finished")).size

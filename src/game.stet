@@ -1,12 +1,10 @@
 // A reading of the book: which page is open, and what last happened on it.
 import ./board { Action, Board, Deed, Refusal }
-import ./book
+import ./book { PageNumber }
+import ./bookmark { Bookmark }
 import ./page { Direction }
 import ./solver { Move }
 import ./trail { Trail }
-
-pub type PageNumber = Int
-  where 1 <= it <= book.pages.size, "must be a page of the book, from 1 to 8"
 
 // In thirds of a step.
 pub type Lag = Int where 0 <= it <= 2
@@ -27,27 +25,26 @@ pub type Game {
   pub readonly stage: Stage = :reading,
   // Whether the question "Do you want to quit?" is up, in front of the stage.
   pub readonly is_asking_to_quit: Bool = false,
-  pub readonly page_number: PageNumber,
-  pub readonly trail: Trail,
+  pub readonly bookmark: Bookmark,
   pub readonly news: News = :story,
-  pub readonly facing: Direction = :right,
   // How much of the last slide is still to be shown. The board is already at its end.
   pub readonly lag: Lag = 0,
 }
-  claim @trail.board.page == book.pages[@page_number - 1]
   // News of a gluing is never left up once that joint has come apart.
-  claim if @news is :did(:glued(joint)) { @trail.board.pose.fixings.get(joint) == :glued }
+  claim if @news is :did(:glued(joint)) {
+    @bookmark.current().trail.board.pose.fixings.get(joint) == :glued
+  }
 
-pub fn Game.new(page_number: PageNumber) -> Game {
-  claim result.page_number == page_number and not result.trail.can_undo()
+pub fn Game.at_cover(take bookmark: Bookmark) -> Game {
+  claim identical(result.bookmark, old bookmark) and result.stage is :cover
 
-  Game { page_number, trail: Trail.new(book.pages[page_number - 1]) }
+  Game { bookmark, stage: :cover }
 }
 
-pub fn Game.at_cover() -> Game { Game { ..Game.new(1), stage: :cover } }
-
-pub fn Game.board(self) -> read Board { @trail.board }
-pub fn Game.is_on_last_page(self) -> Bool { @page_number == book.pages.size }
+pub fn Game.page_number(self) -> PageNumber { @bookmark.page_number }
+pub fn Game.trail(self) -> read Trail { @bookmark.current().trail }
+pub fn Game.board(self) -> read Board { @trail().board }
+pub fn Game.is_on_last_page(self) -> Bool { @page_number() == book.pages.size }
 
 // Returns the board that Board.act gives for this action, and what it reports. Claims use this,
 // since they can't call a function that edits.
@@ -56,10 +53,10 @@ fn tried(take board: Board, action: Action) -> (Board, News) {
   (board, news)
 }
 
-// Whether this game has the same position as `before`, and undo would go back through the same
-// ones.
+// Whether this game has the same position as `before`, undo would go back through the same ones,
+// and no best or other page differs.
 spec fn Game.stands_as(self, before: Game) -> Bool {
-  @page_number == before.page_number and identical(@trail, before.trail)
+  @bookmark.is_played_on_from(before.bookmark) and identical(@trail(), before.trail())
 }
 
 // Whether this game is what comes of taking the action in `before`.
@@ -77,7 +74,7 @@ spec fn Game.comes_from(self, before: Game, action: Action) -> Bool {
   can_go_back = if @news is :refused(_) {
     @stands_as(before)
   } else {
-    @trail.follows(before.trail, :act(action))
+    @trail().follows(before.trail(), :act(action))
   }
 
   identical(@board(), board) and is_told and can_go_back
@@ -85,10 +82,9 @@ spec fn Game.comes_from(self, before: Game, action: Action) -> Bool {
 
 pub fn Game.act(edit self, action: Action) {
   claim @comes_from(old self, action)
-  claim @page_number == old @page_number and @stage == old @stage
+  claim @bookmark.is_played_on_from(old @bookmark) and @stage == old @stage
 
-  if action is :walk(direction) { @facing = direction }
-  deed = @trail.act(action) catch refusal {
+  deed = @bookmark.act(action) catch refusal {
     @news = :refused(refusal)
     return
   }
@@ -101,18 +97,18 @@ pub fn Game.act(edit self, action: Action) {
 }
 
 pub fn Game.undo(edit self) {
-  claim @page_number == old @page_number
-  claim @trail.is_undone_from(old @trail)
+  claim @bookmark.is_played_on_from(old @bookmark)
+  claim @trail().is_undone_from((old self).trail())
 
-  @news = if @trail.undo() { :undid } else { :nothing_to_undo }
+  @news = if @bookmark.undo() { :undid } else { :nothing_to_undo }
 }
 
 // Puts the page back as it was found. This can be undone too.
 pub fn Game.restart(edit self) {
-  claim @page_number == old @page_number and @board().is_as_found()
-  claim @trail.follows(old @trail, :restart)
+  claim @bookmark.is_played_on_from(old @bookmark) and @board().is_as_found()
+  claim @trail().follows((old self).trail(), :restart)
 
-  @trail.restart()
+  @bookmark.restart()
   @news = :restarted
 }
 
@@ -132,6 +128,15 @@ pub fn Game.open_page(edit self) {
   claim @stands_as(old self)
 
   @stage = :reading
+}
+
+// Opens a page as it was left, with its story.
+pub fn Game.turn_to(edit self, page_number: PageNumber) {
+  claim @page_number() == page_number and identical(@bookmark.pages, old @bookmark.pages)
+  claim @stage is :reading and @news is :story
+
+  (@stage, @news, @lag) = (:reading, :story, 0)
+  @bookmark.turn_to(page_number)
 }
 
 // Whether this game is `before` in all but the question: the same stage, position, news and past.
@@ -164,11 +169,10 @@ fn can_pull(board: Board, direction: Direction) -> Bool {
 pub fn Game.do_nearest_action(edit self) {
   // The goal, and nothing else, leads to the next page or ends the book.
   claim if (old self).board().pose.worm != (old self).board().page.goal {
-    @page_number == old @page_number and @stage == old @stage
-  } else if old @page_number < book.pages.size {
-    @page_number == old @page_number + 1 and @board().is_as_found() and @stage is :reading
+    @bookmark.is_played_on_from(old @bookmark) and @stage == old @stage
   } else {
-    @stage is :ending
+    @bookmark.is_finished_from(old @bookmark)
+      and @stage == if (old self).page_number() < book.pages.size { :reading } else { :ending }
   }
 
   // Anywhere else, it's an action like any other.
@@ -180,10 +184,12 @@ pub fn Game.do_nearest_action(edit self) {
     }
   }
 
-  if @board().is_finished() { return @turn_page() }
+  if @board().is_finished() { return @finish_page() }
   if nearest_action(@board()) is some(action) { @act(action) } else { @news = :refused(:no_tab) }
 }
 
-fn Game.turn_page(edit self) {
-  if @is_on_last_page() { @stage = :ending } else { self = Game.new(@page_number + 1) }
+fn Game.finish_page(edit self) {
+  @stage = if @is_on_last_page() { :ending } else { :reading }
+  (@news, @lag) = (:story, 0)
+  @bookmark.finish()
 }

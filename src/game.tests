@@ -2,10 +2,17 @@ import ./page { Offset, Page, Part, Spot }
 import ./playing { played, reachable }
 import ./solver { all_actions }
 
+// Returns a game that has this page of a new book open.
+pub fn new_at(page_number: PageNumber) -> Game {
+  var game = Game.at_cover(Bookmark.new())
+  game.turn_to(page_number)
+  game
+}
+
 // Returns a game that has this board of the book open, with nothing to tell.
 pub fn showing(take board: Board) -> Game {
   at = book.pages.find_where(page => page.title == board.page.title) else panic("no such page")
-  Game { page_number: at + 1, trail: trail.starting_at(board) }
+  Game { bookmark: bookmark.with_trail(at + 1, trail.starting_at(board)) }
 }
 
 // Returns the board before, and the game after, each push or pull that slides or jams on this page.

@@ -6,7 +6,9 @@ import io
 import screen_io { ScreenIo }
 import terminal
 import extra/term_ui as ui
-import ./game { Game, PageNumber }
+import ./book { PageNumber }
+import ./bookmark { Bookmark }
+import ./game { Game }
 import ./view
 
 // Helps a bookworm through a damaged pop-up book.
@@ -36,7 +38,8 @@ fn run_on_screen(edit game: Game) -> ui.Ending {
 
 fn main() -> u8 {
   options = cli.read<Options>("popup") catch e { return cli.report(e) }
-  var game = if options.page is some(number) { Game.new(number) } else { Game.at_cover() }
+  var game = Game.at_cover(Bookmark.new())
+  if options.page is some(number) { game.turn_to(number) }
   ending = run_on_screen(edit game) catch e {
     return io.report(1, "popup: can't use the terminal: {e}")
   }

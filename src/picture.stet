@@ -109,6 +109,6 @@ pub fn draw_side(game: Game, side: Side) -> Sheet {
     painter.draw_marks(marks_for(board, game.news))
   }
 
-  painter.draw_worm(board.pose.worm, game.facing)
+  painter.draw_worm(board.pose.worm, game.bookmark.current().facing)
   painter.sheet
 }

@@ -1,6 +1,6 @@
 // Draws the question that's asked before quitting, in the middle of a window of any size.
 import extra/tui { Frame, Run, Style }
-import ./game { PageNumber }
+import ./book { PageNumber }
 
 pub fn draw_question(edit frame: Frame, page_number: PageNumber) {
   lines = [

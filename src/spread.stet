@@ -14,8 +14,8 @@ const news_row = side_rows + 2
 const keys = "arrows move/push  Shift+arrow pull  u undo  r restart  h hint  ? help  q quit"
 
 pub fn draw_page(edit frame: Frame, game: Game) {
-  frame.put(1, 0, "Page {game.page_number} of {book.pages.size}", Style { dim: true })
-  frame.put(moves_column, 0, "Moves {game.trail.moves}", Style {})
+  frame.put(1, 0, "Page {game.page_number()} of {book.pages.size}", Style { dim: true })
+  frame.put(moves_column, 0, "Moves {game.trail().moves}", Style {})
   put_centered(edit frame, screen_columns / 2, 0, game.board().page.title, Style { bold: true })
   draw_glue(edit frame, game.board().pose)
   for side in Side.all { draw_side(edit frame, game, side) }

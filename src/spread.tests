@@ -1,7 +1,8 @@
 // These tests read the whole screen, and compare it with a plain account of where things belong.
 // That uses none of the drawing code, and not even Piece.spot_of.
 import ./board { Board }
-import ./game { PageNumber, every_tug, showing }
+import ./book { PageNumber }
+import ./game { every_tug, new_at, showing }
 import ./linkage { Step }
 import ./marks { marks_for }
 import ./page { Color, Fixing, Offset, Spot }
@@ -165,7 +166,7 @@ fn expect_hint_leads_to(game: Game, spot: Spot) {
 
 test "hints lead all the way through each page, and only speak of stars that can be seen" {
   set_time_limit(120s)
-  var game = Game.new(each(1..=book.pages.size))
+  var game = new_at(each(1..=book.pages.size))
   while not game.board().is_finished() {
     game.ask_for_hint()
     moves = solve(game.board()) else panic("there's no way")
@@ -194,7 +195,7 @@ fn Dot.ground(self) -> Ground {
 }
 
 test "both sides show the ground as it is, and each hole in the same place" {
-  opened = Game.new(each(1..=book.pages.size))
+  opened = new_at(each(1..=book.pages.size))
   board = opened.board()
   screen = read_screen(opened)
   for side in Side.all {

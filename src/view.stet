@@ -71,7 +71,7 @@ fn handle_key(edit game: Game, key: Key, mods: Mods) -> Bool {
   match game.stage {
     :reading => return handle_page_key(edit game, key, mods)
     :cover | :help => game.open_page()
-    :ending => if key is :char('r') { game = Game.at_cover() }
+    :ending => if key is :char('r') { game = Game.at_cover(game.bookmark) }
   }
 
   true
@@ -109,7 +109,10 @@ fn handle_page_key(edit game: Game, key: Key, mods: Mods) -> Bool {
 }
 
 fn draw_centered(edit frame: Frame, game: Game, time: Duration) {
-  if game.is_asking_to_quit { return question.draw_question(edit frame, game.page_number) }
+  if game.is_asking_to_quit {
+    return question.draw_question(edit frame, game.page_number())
+  }
+
   if frame.columns < screen_columns or frame.rows < screen_rows {
     text = "The book needs {screen_columns} columns and {screen_rows} rows. Enlarge the window, or press q to quit."
     put_wrapped(edit frame, 0, 0, frame.columns, text, Style {})

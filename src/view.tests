@@ -1,5 +1,7 @@
 // A Session runs the view with no terminal.
-import ./game { PageNumber }
+import ./book { PageNumber }
+import ./bookmark { Bookmark, Progress }
+import ./game { new_at }
 import ./marks { Mark, marks_for }
 import ./page { Side, Spot }
 
@@ -22,7 +24,7 @@ fn render(edit session: ui.Session, edit game: Game) -> Frame {
 
 // Returns the game and the text on the screen after these keys are typed.
 fn typed(page_number: PageNumber, keys: Str) -> (Game, Text) {
-  var game = Game.new(page_number), session = ui.Session.new((80, 24))
+  var game = new_at(page_number), session = ui.Session.new((80, 24))
   session.send_keys(keys)
   text = render(edit session, edit game).text()
   (game, text)
@@ -93,11 +95,11 @@ test "a key does what its letter does, in each way that terminals send it" {
 }
 
 test "a key that the game doesn't use changes nothing" {
-  expect game_after(1, each("x", "\t", "\x1bd", "\x1b[1;5C")) == Game.new(1)
+  expect game_after(1, each("x", "\t", "\x1bd", "\x1b[1;5C")) == new_at(1)
 }
 
 test "the keys still work in a window that's too small" {
-  var game = Game.new(1), session = ui.Session.new((60, 10))
+  var game = new_at(1), session = ui.Session.new((60, 10))
   session.send_keys("d")
   expect render(edit session, edit game).text().contains("Enlarge the window")
   expect game.board() == game_after(1, "d").board()
@@ -114,7 +116,7 @@ test "a refusal says why" {
 }
 
 test "a screen of any size can be drawn" (columns: u8, rows: u8) {
-  var game = Game.new(1), session = ui.Session.new((Int(columns), Int(rows)))
+  var game = new_at(1), session = ui.Session.new((Int(columns), Int(rows)))
   text = render(edit session, edit game).text()
   expect text.contains("The Moat") == (columns >= 80 and rows >= 24)
 }
@@ -181,11 +183,11 @@ test "u takes back one action at a time, glue included, and passes over refusals
 }
 
 test "Backspace undoes on a terminal that sends it as Ctrl-H" {
-  expect game_after(1, "d\x08").board() == Game.new(1).board()
+  expect game_after(1, "d\x08").board() == new_at(1).board()
 }
 
 test "r starts the page again, and can itself be undone" {
-  expect game_after(5, "ddww dd r").board() == Game.new(5).board()
+  expect game_after(5, "ddww dd r").board() == new_at(5).board()
   expect game_after(5, "ddww dd ru").board() == game_after(5, "ddww dd ").board()
 }
 
@@ -225,7 +227,7 @@ test "a hint doesn't send the worm to where it's already standing" {
 test "? shows the help, and the key that closes it does nothing else" {
   expect screen_after(1, "?").contains("How a pop-up page works")
   expect screen_after(1, "?d").contains("The Moat")
-  expect game_after(1, "?d").board() == Game.new(1).board()
+  expect game_after(1, "?d").board() == new_at(1).board()
 }
 
 test "a hint or a look at the help leaves the page, and what can be undone, as they were" {
@@ -251,7 +253,7 @@ fn column_of(frame: Frame, row: Size, text: Str) -> Int {
 }
 
 test "a slide is shown a third at a time, in step on both sides" {
-  var game = Game.new(4), session = ui.Session.new((80, 24))
+  var game = new_at(4), session = ui.Session.new((80, 24))
   session.send_keys("wddddddddA")
   for thirds in 1..=3 {
     frame = render(edit session, edit game)
@@ -275,7 +277,7 @@ test "whatever is typed, undoing it all gives back the page" (
   var text = ""
   for choice in choices { text.push(keys[choice % keys.size]) }
   game = game_after(page_number, text + "u".repeat(text.size))
-  expect game.board() == Game.new(game.page_number).board()
+  expect game.board() == new_at(game.page_number()).board()
 }
 
 test "a piece that's in the way is named, with the side that it's on" {
@@ -291,7 +293,7 @@ fn quits(take game: Game, keys: Str) -> Bool {
 }
 
 test "q asks first however often it's typed, and the key that stays does nothing else" {
-  expect not quits(Game.new(3), "sddqqq")
+  expect not quits(new_at(3), "sddqqq")
   expect screen_after(3, "sddqqq").contains(each("want to quit?", "--page 3"))
 
   (game, screen) = typed(3, "sddqqqw")
@@ -301,8 +303,8 @@ test "q asks first however often it's typed, and the key that stays does nothing
 }
 
 test "y quits, but only as an answer to the question" {
-  expect quits(Game.new(1), each("", "?", "hqny") + each("q", "qq") + each("y", "Y"))
-  expect not quits(Game.new(1), each("y", "hqny", "q\x1by", "q\x19"))
+  expect quits(new_at(1), each("", "?", "hqny") + each("q", "qq") + each("y", "Y"))
+  expect not quits(new_at(1), each("y", "hqny", "q\x1by", "q\x19"))
   expect typed(1, "hqny") == typed(1, "h")
 }
 
@@ -328,8 +330,8 @@ test "any other key goes back to the hint, the jam or the help that was showing"
 }
 
 test "q quits at once on the cover and at the ending" {
-  expect quits(Game.at_cover(), "q") and quits(game_after(8, "{to_crane} "), "q")
-  expect not quits(Game.at_cover(), " q") and not quits(game_after(8, to_crane), "q")
+  expect quits(Game.at_cover(Bookmark.new()), "q") and quits(game_after(8, "{to_crane} "), "q")
+  expect not quits(Game.at_cover(Bookmark.new()), " q") and not quits(game_after(8, to_crane), "q")
 }
 
 test "the question names the page that's open now" {
@@ -337,14 +339,14 @@ test "the question names the page that's open now" {
 }
 
 test "the whole question can be read, even in a window that's too small for the book" {
-  var game = Game.new(4), session = ui.Session.new(each((80, 24), (40, 10), (80, 3), (20, 6)))
+  var game = new_at(4), session = ui.Session.new(each((80, 24), (40, 10), (80, 3), (20, 6)))
   session.send_keys("q")
   expect unwrapped(render(edit session, edit game).text())
     == "Do you want to quit? Nothing is saved. Start with --page 4 to get back here. y: quit any other key: stay"
 }
 
 test "the question can be drawn on a screen of any size" (columns: u8, rows: u8) {
-  var game = Game.new(1), session = ui.Session.new((Int(columns), Int(rows)))
+  var game = new_at(1), session = ui.Session.new((Int(columns), Int(rows)))
   session.send_keys("q")
   text = render(edit session, edit game).text()
   expect text.contains("y: quit") or columns < 40 or rows < 3
@@ -376,4 +378,19 @@ test "on the goal, the story gives way to the count and the fewest possible" {
   expect not screen.contains("slipped downstream")
   expect screen_after(1, "{moat_in_24}a").contains("slipped downstream")
   expect screen_after(8, to_crane).contains("You made it in 79 moves. The fewest possible is 79.")
+}
+
+test "finishing a page records its best, and puts it back as found with nothing to undo" {
+  game = game_after(1, "ddr{moat_in_24} ")
+  expect game.bookmark.pages[0] == Progress { ..Bookmark.new().pages[0], best: 24 }
+  expect game.page_number() == 2 and game.bookmark.pages[1..] == Bookmark.new().pages[1..]
+}
+
+test "standing on the goal isn't finishing" {
+  expect game_after(1, moat_in_22 + each("", "a", "r")).bookmark.pages[0].best is none
+}
+
+test "reading the book again starts at the first page, and keeps the bests" {
+  game = game_after(8, "{to_crane} r ")
+  expect game.page_number() == 1 and game.bookmark.pages[7].best == 79
 }

@@ -167,8 +167,8 @@ fn describe_hint(game: Game, next: Move?) -> Text {
 }
 
 fn describe_arrival(game: Game) -> Text {
-  fewest = book.fewest_moves[game.page_number - 1]
-  "You made it in {game.trail.moves} moves. The fewest possible is {fewest}."
+  fewest = book.fewest_moves[game.page_number() - 1]
+  "You made it in {game.trail().moves} moves. The fewest possible is {fewest}."
 }
 
 pub fn news(game: Game) -> Text {
