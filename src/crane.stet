@@ -88,7 +88,7 @@ pub fn draw_cover(edit frame: Frame) {
     edit frame,
     "B E T W E E N   T H E   P O P - U P   P A G E S",
     lines,
-    "Space: open the book    q: quit",
+    "Space: open the book    c: contents    q: quit",
     0,
   )
 }
@@ -101,5 +101,5 @@ pub fn draw_ending(edit frame: Frame, beat: Int) {
     "and the paper crane carries you up and out of the book.",
   ]
 
-  draw_plate(edit frame, "T H E   E N D", lines, "r: read it again    q: quit", beat)
+  draw_plate(edit frame, "T H E   E N D", lines, "r: read it again    c: contents    q: quit", beat)
 }

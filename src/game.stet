@@ -2,6 +2,7 @@
 import ./board { Action, Board, Deed, Refusal }
 import ./book { PageNumber }
 import ./bookmark { Bookmark }
+import ./linkage { Step }
 import ./page { Direction }
 import ./solver { Move }
 import ./trail { Trail }
@@ -23,7 +24,9 @@ pub type Stage = cover | reading | help | ending
 
 pub type Game {
   pub readonly stage: Stage = :reading,
-  // Whether the question "Do you want to quit?" is up, in front of the stage.
+  // While the contents is up, in front of the stage, this is the page that's chosen in it.
+  pub readonly chosen: PageNumber? = none,
+  // Whether the question "Do you want to quit?" is up, in front of both.
   pub readonly is_asking_to_quit: Bool = false,
   pub readonly bookmark: Bookmark,
   pub readonly news: News = :story,
@@ -133,10 +136,23 @@ pub fn Game.open_page(edit self) {
 // Opens a page as it was left, with its story.
 pub fn Game.turn_to(edit self, page_number: PageNumber) {
   claim @page_number() == page_number and identical(@bookmark.pages, old @bookmark.pages)
-  claim @stage is :reading and @news is :story
+  claim @stage is :reading and @news is :story and @chosen is none
 
-  (@stage, @news, @lag) = (:reading, :story, 0)
+  (@stage, @chosen, @news, @lag) = (:reading, none, :story, 0)
   @bookmark.turn_to(page_number)
+}
+
+// Whether this game is `before` in all but the contents.
+pub spec fn Game.has_only_browsed_from(self, before: Game) -> Bool {
+  identical(self, Game { ..before, chosen: @chosen })
+}
+
+pub fn Game.open_contents(edit self) { @chosen = @page_number() }
+pub fn Game.close_contents(edit self) { @chosen = none }
+
+// Chooses the page below in the contents, or with -1 the one above. It stops at the ends.
+pub fn Game.choose(edit self, step: Step) {
+  if @chosen is some(number) and PageNumber.of(number + step) is some(next) { @chosen = next }
 }
 
 // Whether this game is `before` in all but the question: the same stage, position, news and past.

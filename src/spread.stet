@@ -11,7 +11,7 @@ import ./words
 const spine_columns = 2
 const moves_column = 15
 const news_row = side_rows + 2
-const keys = "arrows move/push  Shift+arrow pull  u undo  r restart  h hint  ? help  q quit"
+const keys = "arrows move  Shift pull  u undo  r restart  h hint  c contents  ? help  q quit"
 
 pub fn draw_page(edit frame: Frame, game: Game) {
   frame.put(1, 0, "Page {game.page_number()} of {book.pages.size}", Style { dim: true })

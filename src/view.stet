@@ -1,6 +1,8 @@
 // What the screen shows, and what each key does.
 import extra/term_ui as ui
 import extra/tui { Frame, Key, Mods, Style }
+import ./book { PageNumber }
+import ./contents
 import ./crane
 import ./game { Game }
 import ./layout { put_wrapped, screen_columns, screen_rows }
@@ -48,23 +50,45 @@ fn handle_key(edit game: Game, key: Key, mods: Mods) -> Bool {
   spec is_yes = is_letter(key, mods, 'y') or is_letter(key, mods, 'Y')
   spec is_ctrl_c = key == :char('c') and mods is :ctrl
   spec was_asking = old game.is_asking_to_quit
-  spec has_open_page = (old game).stage is :reading | :help
+  spec asks_first = (old game).stage is :reading | :help or old game.chosen is not none
 
-  // While a page is open, only a yes to the question quits. Elsewhere, q does.
-  claim (ui.quit called) == if was_asking { is_yes } else { is_q and not has_open_page }
+  // While a page or the contents is open, only a yes to the question quits. Elsewhere, q does.
+  claim (ui.quit called) == if was_asking { is_yes } else { is_q and not asks_first }
 
   // A q is all that brings the question up, and any other key that doesn't quit takes it away.
   claim game.is_asking_to_quit
-    == if was_asking { is_q or is_yes or is_ctrl_c } else { is_q and has_open_page }
+    == if was_asking { is_q or is_yes or is_ctrl_c } else { is_q and asks_first }
 
   // Neither asking nor answering changes anything else, and Ctrl-C is always passed on.
   claim if was_asking or is_q { game.is_as_left(old game) and result == not is_ctrl_c }
   claim if is_ctrl_c { not result }
 
+  // Opening the contents, choosing in it and going back change nothing else. Opening a page from it
+  // changes no page.
+  claim if is_letter(key, mods, 'c') and not was_asking and (old game).stage is not :help {
+    game.has_only_browsed_from(old game)
+      and game.chosen == if old game.chosen is none { (old game).page_number() } else { none }
+  }
+
+  claim if not was_asking and not is_q and old game.chosen is some(chosen) {
+    if key is :char(' ') | :enter and mods is :plain | :shift {
+      game.page_number() == chosen and identical(game.bookmark.pages, old game.bookmark.pages)
+    } else {
+      game.has_only_browsed_from(old game)
+    }
+  }
+
   if game.is_asking_to_quit { return handle_answer(edit game, key, mods) }
   if mods is not :plain | :shift { return false }
   if key is :char('q') {
-    if game.stage is :cover | :ending { ui.quit() } else { game.ask_to_quit() }
+    quits_at_once = game.stage is :cover | :ending and game.chosen is none
+    if quits_at_once { ui.quit() } else { game.ask_to_quit() }
+    return true
+  }
+
+  if game.chosen is some(chosen) { return handle_contents_key(edit game, chosen, key) }
+  if key is :char('c') and game.stage is not :help {
+    game.open_contents()
     return true
   }
 
@@ -84,6 +108,21 @@ fn handle_answer(edit game: Game, key: Key, mods: Mods) -> Bool {
     (:char('y' | 'Y'), :plain | :shift) => ui.quit()
     (:char('q'), :plain | :shift) => {}
     else => game.stay()
+  }
+
+  true
+}
+
+fn handle_contents_key(edit game: Game, chosen: PageNumber, key: Key) -> Bool {
+  if direction_of(key) is some(direction) and direction.axis is :vertical {
+    game.choose(direction.step)
+    return true
+  }
+
+  match key {
+    :char(' ') | :enter => game.turn_to(chosen)
+    :char('c') => game.close_contents()
+    else => return false
   }
 
   true
@@ -121,6 +160,7 @@ fn draw_centered(edit frame: Frame, game: Game, time: Duration) {
 
   var screen = Frame.new((screen_columns, screen_rows))
   match game.stage {
+    _ if game.chosen is some(chosen) => contents.draw_contents(edit screen, game.bookmark, chosen)
     :reading => spread.draw_page(edit screen, game)
     :help => legend.draw_help(edit screen)
     :cover => crane.draw_cover(edit screen)
