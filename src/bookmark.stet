@@ -4,7 +4,7 @@ import ./book { PageNumber }
 import ./page { Direction }
 import ./trail { Trail }
 
-pub data Progress { trail: Trail, facing: Direction = :right, best: Size? = none }
+pub data Progress { trail: Trail, facing: Direction = :right, best: Int? = none }
 
 pub type Bookmark {
   pub readonly page_number: PageNumber,
@@ -17,7 +17,7 @@ pub type Bookmark {
   // A best is never below the fewest possible.
   claim every at in 0..@pages.size { is_possible_best(@pages[at].best, at + 1) }
 
-pub fn is_possible_best(best: Size?, page_number: PageNumber) -> Bool {
+pub fn is_possible_best(best: Int?, page_number: PageNumber) -> Bool {
   moves = best else return true
   moves >= book.fewest_moves[page_number - 1]
 }
@@ -26,6 +26,14 @@ pub fn Bookmark.new() -> Bookmark {
   claim every progress in result.pages { not progress.trail.can_undo() and progress.best is none }
 
   Bookmark { page_number: 1, pages: book.pages.map(page => Progress { trail: Trail.new(page) }) }
+}
+
+pub fn Bookmark.of(page_number: PageNumber, take pages: List<Progress>) -> Bookmark {
+  proved require pages.size == book.pages.size and every at in 0..pages.size {
+    pages[at].trail.board.page == book.pages[at] and is_possible_best(pages[at].best, at + 1)
+  }
+
+  Bookmark { page_number, pages }
 }
 
 pub fn Bookmark.current(self) -> read Progress { @pages[@page_number - 1] }

@@ -77,3 +77,29 @@ pub fn Trail.undo(edit self) -> Bool {
   self = copy before.value
   true
 }
+
+// Returns all that can be undone, oldest first.
+pub fn Trail.turns(self) -> List<Turn> {
+  var turns = List<Turn>(), link = copy @came_by
+  while link is some((turn, before)) {
+    turns.push(turn)
+    link = copy before.came_by
+  }
+
+  turns.reversed()
+}
+
+// Plays these turns on the page as it's found. Returns none if one of them is refused.
+pub fn Trail.replay(take page: Page, turns: [Turn]) -> Trail? {
+  claim if result is some(trail) { trail.board.page == old page }
+
+  var trail = Trail.new(page)
+  for turn in turns {
+    match turn {
+      :act(action) => _ = trail.act(action) catch _ { return none }
+      :restart => trail.restart()
+    }
+  }
+
+  trail
+}
