@@ -9,7 +9,7 @@ import ./bookmark { Bookmark, Progress }
 import ./page { Direction }
 import ./trail { Trail, Turn }
 
-const heading = "popup bookmark\n"
+pub const heading = "popup bookmark\n"
 const body_start = heading.size + 4
 
 data SavedPage { turns: List<Turn>, facing: Direction, best: Int? }
@@ -37,11 +37,15 @@ pub fn encode(bookmark: Bookmark) -> List<u8> {
   sealed(bytes.encode(SavedBookmark { page_number: bookmark.page_number, pages }))
 }
 
-// Fails with a Flaw.
-pub fn decode(contents: [u8]) -> Bookmark {
+// Fails with a Flaw unless a bookmark could begin with these bytes.
+pub fn check_heading(contents: [u8]) {
   if contents.is_empty() { fail Flaw.empty }
   if not heading.bytes.starts_with(contents.first_items(heading.size)) { fail Flaw.not_a_bookmark }
+}
 
+// Fails with a Flaw.
+pub fn decode(contents: [u8]) -> Bookmark {
+  check_heading(contents)
   checksum = contents.be32(heading.size) else fail Flaw.damaged
   body = contents[body_start..]
   if crc.crc32(0, body) != checksum { fail Flaw.damaged }
