@@ -1,5 +1,6 @@
 // Draws the cover and the ending, on which the paper crane beats her wings.
 import extra/tui { Frame, Style }
+import ./book { PageNumber }
 import ./layout { put_centered, screen_columns }
 import ./sheet { Rgb, rgb }
 
@@ -77,18 +78,19 @@ fn draw_plate(edit frame: Frame, title: Str, lines: [Str], keys: Str, beat: Int)
   put_centered(edit frame, middle, 23, keys, Style { color: :green, bold: true })
 }
 
-pub fn draw_cover(edit frame: Frame) {
+pub fn draw_cover(edit frame: Frame, page_number: PageNumber) {
   lines = [
     "You are a bookworm, and you've heard of a paper crane on the last page.",
     "But the book is old. Its bridges have slipped and its joints have come loose,",
     "and the only way through is to work its pages from both sides.",
   ]
 
+  title = book.pages[page_number - 1].title
   draw_plate(
     edit frame,
     "B E T W E E N   T H E   P O P - U P   P A G E S",
     lines,
-    "Space: open the book    c: contents    q: quit",
+    "Space: open the book at page {page_number}, {title}    c: contents    q: quit",
     0,
   )
 }

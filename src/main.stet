@@ -4,16 +4,20 @@
 import cli
 import io
 import screen_io { ScreenIo }
+import settings
 import terminal
 import extra/term_ui as ui
 import ./book { PageNumber }
 import ./bookmark { Bookmark }
+import ./bookmark_file { BookmarkFile }
+import ./encoding { Flaw }
 import ./game { Game }
 import ./view
 
 // Helps a bookworm through a damaged pop-up book.
 data Options {
-  page: PageNumber?,  // open the book at page N
+  page: PageNumber?,    // open the book at page N
+  bookmark: cli.File?,  // keep your place in FILE, and not in ~/.popup-bookmark
 }
 
 Options is cli.Cli {}
@@ -22,13 +26,19 @@ Options is cli.Cli {}
 const time_to_stop = 5s
 
 // Takes over the terminal, runs the view until it ends, and then puts the terminal back.
-fn run_on_screen(edit game: Game) -> ui.Ending {
+fn run_on_screen(edit game: Game, edit file: BookmarkFile?) -> ui.Ending {
   (ending, received) = terminal.full_screen(time_to_stop, screen => with ScreenIo = screen.io() {
-    ui.run(
+    ended = ui.run(
       edit game,
       ui.Options { uses_mouse: false },
       (edit draft, edit provider) => with ui.View = edit provider { view.show(edit draft) },
     )
+
+    if edit file is some(opened) {
+      as_cleanup(() => opened.save(game.bookmark)) catch e { Log.line("popup: not saved: {e}") }
+    }
+
+    ended
   })
 
   // If a signal stopped the program, it exits by that signal once main has returned.
@@ -36,11 +46,35 @@ fn run_on_screen(edit game: Game) -> ui.Ending {
   ending
 }
 
-fn main() -> u8 {
+// Returns none if there's no home folder, and no other file was named.
+fn bookmark_path(options: Options) -> Path? {
+  if options.bookmark is some(file) { return file.path() }
+  settings.path("HOME/.popup-bookmark") catch _ { none }
+}
+
+pub fn main() -> u8 {
   options = cli.read<Options>("popup") catch e { return cli.report(e) }
-  var game = Game.at_cover(Bookmark.new())
+  path = bookmark_path(options) else return play(options, none, Bookmark.new())
+  (file, bookmark) = bookmark_file.open(path) catch e {
+    reason: LogLine = match e {
+      Flaw(flaw) => flaw.message
+      io.Error(error) => if error.reason is :busy {
+        "another game has it open"
+      } else {
+        "{error.reason}"
+      }
+    }
+
+    return io.report(1, "popup: can't use the bookmark {path.display()}: {reason}")
+  }
+
+  play(options, file, bookmark)
+}
+
+fn play(options: Options, take file: BookmarkFile?, take bookmark: Bookmark) -> u8 {
+  var game = Game.at_cover(bookmark)
   if options.page is some(number) { game.turn_to(number) }
-  ending = run_on_screen(edit game) catch e {
+  ending = run_on_screen(edit game, edit file) catch e {
     return io.report(1, "popup: can't use the terminal: {e}")
   }
 

@@ -18,7 +18,7 @@ test "q and then y quits, and the terminal is put back" {
   Stdin.after(2s, "q")
   Stdin.after(3s, "y")
   expect main() == 0 and Terminal.mode is :normal
-  expect Stdout.out.contains("Moat")
+  expect Stdout.out.contains("FRONT")
 }
 
 test "in a small window, q alone quits from the cover, and y has to follow it on a page" {

@@ -163,7 +163,7 @@ fn draw_centered(edit frame: Frame, game: Game, time: Duration) {
     _ if game.chosen is some(chosen) => contents.draw_contents(edit screen, game.bookmark, chosen)
     :reading => spread.draw_page(edit screen, game)
     :help => legend.draw_help(edit screen)
-    :cover => crane.draw_cover(edit screen)
+    :cover => crane.draw_cover(edit screen, game.page_number())
     :ending => crane.draw_ending(edit screen, time.ms() / wing_beat.ms())
   }
 

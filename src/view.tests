@@ -457,3 +457,14 @@ test "c goes back to the screen that it came from, and q asks first in the conte
 }
 
 test "c only closes the help" { expect typed(1, "?c") == typed(1, "") }
+
+test "the cover names the current page, and Space opens that" {
+  page_number = each(1..=8)
+  title = book.pages[page_number - 1].title
+  var game = Game.at_cover(new_at(page_number).bookmark), session = ui.Session.new((80, 24))
+  expect render(edit session, edit game)
+    .text()
+    .contains("Space: open the book at page {page_number}, {title}    c: contents    q: quit")
+  session.send_keys(" ")
+  expect render(edit session, edit game).text().contains("Page {page_number} of 8")
+}

@@ -1,0 +1,123 @@
+// These tests run whole games on a simulated machine, whose disk lasts from one to the next.
+import unix { SignalKind }
+import extra/tui
+import server/scenarios { HostProcess, becomes_true, read_file_bytes, start_command, write_file }
+import ./main
+
+fn on_machine(scene: fn()) {
+  run_as_written()
+  scenarios.run(
+    main.main,
+    autostart: false,
+    settings: ["HOME=home"],
+    files: [("home/other", "")],
+    scene,
+  )
+}
+
+const usual_file = "home/.popup-bookmark"
+
+fn screen(game: HostProcess) -> Text {
+  var pane = tui.Pane.new(80, 24, 0)
+  _ = pane.push(game.terminal_output().bytes)
+  pane.frame(0).text()
+}
+
+// Types the keys, and waits for the screen to show the text.
+fn press(game: HostProcess, keys: Str, expected: Str) {
+  game.type_text(keys)
+  expect becomes_true(1s, () => screen(game).contains(expected))
+}
+
+fn started(arguments: Str, expected: Str) -> HostProcess {
+  game = start_command(arguments, has_terminal: true)
+  press(game, "", expected)
+  game
+}
+
+fn quit(game: HostProcess) {
+  game.type_text("qy")
+  expect game.wait_for_exit(1s) == 0
+}
+
+test "the next run has the same page, and all that could be undone" with scenarios {
+  on_machine(() => {
+    first = started("--page 5", "Moves 0")
+    press(first, "wwdd dd r", "folds shut")
+    quit(first)
+
+    second = started("", "open the book at page 5")
+    press(second, " ", "Moves 0")
+    press(second, "u", "Moves 8")
+    expect screen(second).contains(each("Glue ●○", "Space: glue the flap"))
+    quit(second)
+    expect read_file_bytes(usual_file) is not none
+  })
+}
+
+test "Ctrl-C and signals lose nothing" with scenarios {
+  how: SignalKind? = each(none, :term, :hup)
+  on_machine(() => {
+    first = started("--page 2 --bookmark mark", "Moves 0")
+    press(first, "cs sdd ", "Moves 4")
+    if how is some(signal) { first.signal(signal) } else { first.type_text("\x03") }
+    expect first.wait_for_exit(1s) is not none
+
+    second = started("--page 3 --bookmark mark", "Moves 4")
+    expect screen(second).contains("BACK: you are here") and read_file_bytes(usual_file) is none
+    quit(second)
+  })
+}
+
+test "after the ending, the next run starts at the first page" with scenarios {
+  on_machine(() => {
+    first = started("--page 8", "Moves 0")
+    keys = "wwwwddswdddsss awwwwd dsds wasd dddWas wdsswa dsWWWwaasssa aWWaassssd wddddddsd "
+    press(first, keys, "T H E   E N D")
+    quit(first)
+
+    second = started("", "open the book at page 1")
+    press(second, "c", "79 *")
+    quit(second)
+  })
+}
+
+fn expect_refused(arguments: Str, words: Str) {
+  result = scenarios.run_command(arguments)
+  expect result.exit_code == 1 and result.stderr.contains(words)
+}
+
+test "a file that's no good is named with the reason, and left as it was" with scenarios {
+  on_machine(() => {
+    first = started("--page 5", "Moves 0")
+    press(first, "wwdd dd r", "folds shut")
+    quit(first)
+
+    whole = read_file_bytes(usual_file) else panic("nothing was saved")
+    cases: List<(List<u8>, Text)> = [
+      (copy "hello".bytes, "it isn't a bookmark"),
+      ([], "it's empty"),
+      (copy whole[..whole.size / 2], "it's cut short"),
+    ]
+
+    for (contents, reason) in cases {
+      write_file("mark", contents)
+      expect_refused("--bookmark mark", "bookmark mark: {reason}")
+      expect read_file_bytes("mark") == contents
+    }
+
+    expect_refused("--bookmark home", "bookmark home: ")
+  })
+}
+
+test "a second game on a bookmark doesn't start, and the first plays on" with scenarios {
+  on_machine(() => {
+    first = started("--page 1", "Moves 0")
+    press(first, "hcssqqqnc", "Hint: go to the stars")
+    expect_refused("", "another game has it open")
+    quit(started("--page 2 --bookmark other", "Moves 0"))
+    press(first, "w", "Moves 1")
+    quit(first)
+    quit(started("--page 1", "Moves 1"))
+  })
+}
