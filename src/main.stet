@@ -5,8 +5,10 @@ import cli
 import io
 import screen_io { ScreenIo }
 import settings
+import tasks
 import terminal
 import extra/term_ui as ui
+import ./autosave { Outbox, Saves }
 import ./book { PageNumber }
 import ./bookmark { Bookmark }
 import ./bookmark_file { BookmarkFile }
@@ -25,20 +27,32 @@ Options is cli.Cli {}
 // How long the program has to finish after a signal such as SIGTERM.
 const time_to_stop = 5s
 
-// Takes over the terminal, runs the view until it ends, and then puts the terminal back.
-fn run_on_screen(edit game: Game, edit file: BookmarkFile?) -> ui.Ending {
-  (ending, received) = terminal.full_screen(time_to_stop, screen => with ScreenIo = screen.io() {
-    ended = ui.run(
-      edit game,
-      ui.Options { uses_mouse: false },
-      (edit draft, edit provider) => with ui.View = edit provider { view.show(edit draft) },
-    )
+// Runs the view until it ends, and offers the bookmark to be saved after each key.
+fn run_view(take game: Game) -> ui.Ending {
+  ui.run(
+    edit game,
+    ui.Options { uses_mouse: false, redraw_on: autosave.changes },
+    (edit draft, edit provider) => with ui.View = edit provider {
+      if view.show(edit draft, Saves.status()) { Saves.offer(draft.bookmark) }
+    },
+  )
+}
 
-    if edit file is some(opened) {
-      as_cleanup(() => opened.save(game.bookmark)) catch e { Log.line("popup: not saved: {e}") }
+// Takes over the terminal, runs the game and saves it, and then puts the terminal back.
+fn run_on_screen(game: Game, edit file: BookmarkFile?) -> ui.Ending {
+  (ending, received) = terminal.full_screen(time_to_stop, screen => {
+    with Saves = Outbox.new(game.bookmark) {
+      (_, ended) = tasks.race(
+        () => autosave.keep_saving(edit file),
+        () => with ScreenIo = screen.io() { run_view(game) },
+      )
+
+      if edit file is some(opened) {
+        autosave.save_latest(edit opened) catch e { Log.line("popup: not saved: {e}") }
+      }
+
+      ended
     }
-
-    ended
   })
 
   // If a signal stopped the program, it exits by that signal once main has returned.
@@ -74,7 +88,7 @@ pub fn main() -> u8 {
 fn play(options: Options, take file: BookmarkFile?, take bookmark: Bookmark) -> u8 {
   var game = Game.at_cover(bookmark)
   if options.page is some(number) { game.turn_to(number) }
-  ending = run_on_screen(edit game, edit file) catch e {
+  ending = run_on_screen(game, edit file) catch e {
     return io.report(1, "popup: can't use the terminal: {e}")
   }
 

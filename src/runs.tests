@@ -121,3 +121,55 @@ test "a second game on a bookmark doesn't start, and the first plays on" with sc
     quit(started("--page 1", "Moves 1"))
   })
 }
+
+test "a kill or a power cut loses nothing that's a second old" with scenarios {
+  is_power_cut = each(false, true)
+  on_machine(() => {
+    first = started("--page 2", "Moves 0")
+    press(first, "cs sdd ", "Moves 4")
+    scenarios.wait(1s)
+    if is_power_cut { scenarios.power_loss() } else { first.signal(:kill) }
+    expect first.wait_for_exit(1s) is not none
+
+    second = started("--page 3", "Moves 4")
+    expect screen(second).contains("BACK: you are here")
+    quit(second)
+  })
+}
+
+test "the page says Not saved until the bookmark's folder is made" with scenarios {
+  on_machine(() => {
+    first = started("--page 2 --bookmark folder/mark", "Not saved")
+    press(first, "w", "Moves 1")
+    expect screen(first).contains("Not saved")
+    write_file("folder/other", "")
+    first.type_text("w")
+    expect becomes_true(1s, () => not screen(first).contains("Not saved"))
+    expect_refused("--bookmark folder/mark", "another game has it open")
+    quit(first)
+    quit(started("--page 2 --bookmark folder/mark", "Moves 2"))
+  })
+}
+
+test "a save that fails is tried again, with no key pressed" with scenarios {
+  fault: scenarios.DiskFault = each(:full, :error)
+  on_machine(() => {
+    first = started("--page 1", "Moves 0")
+    scenarios.set_disk_fault(fault)
+    press(first, "w", "Not saved")
+    scenarios.set_disk_fault(:ok)
+    expect becomes_true(1s, () => not screen(first).contains("Not saved"))
+    scenarios.power_loss()
+    quit(started("--page 1", "Moves 1"))
+  })
+}
+
+test "with no home folder, the game can still be played" with scenarios {
+  run_as_written()
+  scenarios.run(main.main, autostart: false, () => {
+    game = started("--page 1", "Not saved")
+    press(game, "w", "Moves 1")
+    expect screen(game).contains("Not saved")
+    quit(game)
+  })
+}

@@ -18,7 +18,7 @@ data Dot { glyph: Char, ink: tui.Color, paper: tui.Color }
 // Returns the screen row by row.
 fn read_screen(game: Game) -> List<List<Dot>> {
   var frame = Frame.new((80, 24))
-  draw_page(edit frame, game)
+  draw_page(edit frame, game, :done)
   frame.runs().map(runs => runs.flat_map(run => {
     run.text.char_list()
       .map(glyph => Dot { glyph, ink: run.style.color, paper: run.style.background })

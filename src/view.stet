@@ -1,6 +1,7 @@
 // What the screen shows, and what each key does.
 import extra/term_ui as ui
 import extra/tui { Frame, Key, Mods, Style }
+import ./autosave { Saving }
 import ./book { PageNumber }
 import ./contents
 import ./crane
@@ -14,13 +15,19 @@ import ./spread
 const slide_beat = 45ms
 const wing_beat = 120ms
 
-// This runs again after every key or timer, so it changes the game only inside a handler.
-pub fn show(edit game: Game) {
-  ui.intercept_keys(event => match event {
-    // Some terminals send Backspace as Ctrl-H.
-    :key(:char('h'), :ctrl) => handle_key(edit game, :backspace, :plain)
-    :key(key, mods) => handle_key(edit game, key, mods)
-    else => false
+// This runs again after every key or timer, so it changes the game only inside a handler. Returns
+// whether it took a key.
+pub fn show(edit game: Game, saving: Saving) -> Bool {
+  var took_key = false
+  ui.intercept_keys(event => {
+    took_key = match event {
+      // Some terminals send Backspace as Ctrl-H.
+      :key(:char('h'), :ctrl) => handle_key(edit game, :backspace, :plain)
+      :key(key, mods) => handle_key(edit game, key, mods)
+      else => false
+    }
+
+    took_key
   })
 
   if game.lag > 0 and ui.every("slide", slide_beat) { game.advance_slide() }
@@ -28,7 +35,8 @@ pub fn show(edit game: Game) {
   // The timer's only job is to make the view run again.
   if game.stage is :ending { _ = ui.every("wings", wing_beat) }
   time = ui.elapsed()
-  ui.canvas((edit frame) => draw_centered(edit frame, game, time))
+  ui.canvas((edit frame) => draw_centered(edit frame, game, saving, time))
+  took_key
 }
 
 table direction_of(key: Key) -> Direction? {
@@ -147,7 +155,7 @@ fn handle_page_key(edit game: Game, key: Key, mods: Mods) -> Bool {
   true
 }
 
-fn draw_centered(edit frame: Frame, game: Game, time: Duration) {
+fn draw_centered(edit frame: Frame, game: Game, saving: Saving, time: Duration) {
   if game.is_asking_to_quit {
     return question.draw_question(edit frame, game.page_number())
   }
@@ -161,7 +169,7 @@ fn draw_centered(edit frame: Frame, game: Game, time: Duration) {
   var screen = Frame.new((screen_columns, screen_rows))
   match game.stage {
     _ if game.chosen is some(chosen) => contents.draw_contents(edit screen, game.bookmark, chosen)
-    :reading => spread.draw_page(edit screen, game)
+    :reading => spread.draw_page(edit screen, game, saving)
     :help => legend.draw_help(edit screen)
     :cover => crane.draw_cover(edit screen, game.page_number())
     :ending => crane.draw_ending(edit screen, time.ms() / wing_beat.ms())

@@ -18,8 +18,8 @@ const moat_in_24 = "da{moat_in_22}"
 // On the last page, this reaches the crane.
 const to_crane = "wwwwddswdddsss awwwwd dsds wasd dddWas wdsswa dsWWWwaasssa aWWaassssd wddddddsd"
 
-fn render(edit session: ui.Session, edit game: Game) -> Frame {
-  session.render((edit provider) => with ui.View = edit provider { show(edit game) })
+fn render(edit session: ui.Session, edit game: Game, saving: Saving = :done) -> Frame {
+  session.render((edit provider) => with ui.View = edit provider { _ = show(edit game, saving) })
 }
 
 // Returns the game and the text on the screen after these keys are typed.
@@ -467,4 +467,12 @@ test "the cover names the current page, and Space opens that" {
     .contains("Space: open the book at page {page_number}, {title}    c: contents    q: quit")
   session.send_keys(" ")
   expect render(edit session, edit game).text().contains("Page {page_number} of 8")
+}
+
+test "the top line has room for all that it says, and warns only after a failed save" {
+  saving = each(Saving.all)
+  var game = new_at(5), session = ui.Session.new((80, 24))
+  warning = if saving is :failed { "Not saved " } else { "" }
+  expect unwrapped(render(edit session, edit game, saving).text().lines()[0])
+    == "Page 5 of 8 Moves 0 The Tangled Orchard {warning}Glue ○○"
 }
