@@ -71,7 +71,7 @@ None.
 - With 20,000 moves to undo, keys still answer at once, and the game starts within a second.
 - On a page, its help or the contents, `q` asks before it quits. It says "Your place is kept." once
   everything is on the disk. After a failed save it says that nothing is saved, and which `--page`
-  leads back. While a slow disk is still saving, it says neither.
+  leads back. While a slow disk is still saving, it says "Still saving." until it knows.
 - The question takes the place of the book, or of a small window's notice.
 - Only `y` or `Y` answers yes, and another `q` leaves the question up. Any other key, even Ctrl-Z or
   Alt-Y, only takes it away, and leaves the screen behind it as it was, with its words and marks.

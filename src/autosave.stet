@@ -71,3 +71,8 @@ pub fn keep_saving(edit file: BookmarkFile?) {
     _ = changes.wait_until(limit, () => Saves.has_new())
   }
 }
+
+// Waits for what has been offered to be saved, or to fail.
+pub fn wait_for_save(limit: Duration) {
+  _ = changes.wait_until(limit, () => Saves.status() is not :under_way)
+}

@@ -27,13 +27,19 @@ Options is cli.Cli {}
 // How long the program has to finish after a signal such as SIGTERM.
 const time_to_stop = 5s
 
+// How long the question waits for a save, so that it can usually say at once how that went.
+const time_to_settle = 100ms
+
 // Runs the view until it ends, and offers the bookmark to be saved after each key.
 fn run_view(take game: Game) -> ui.Ending {
   ui.run(
     edit game,
     ui.Options { uses_mouse: false, redraw_on: autosave.changes },
     (edit draft, edit provider) => with ui.View = edit provider {
-      if view.show(edit draft, Saves.status()) { Saves.offer(draft.bookmark) }
+      if view.show(edit draft, Saves.status()) {
+        Saves.offer(draft.bookmark)
+        if draft.is_asking_to_quit { autosave.wait_for_save(time_to_settle) }
+      }
     },
   )
 }

@@ -43,7 +43,7 @@ fn quit(game: HostProcess) {
 test "the next run has the same page, and all that could be undone" with scenarios {
   on_machine(() => {
     first = started("--page 5", "Moves 0")
-    press(first, "wwdd dd r", "folds shut")
+    press(first, "wwdd dd rq", "Your place is kept.")
     quit(first)
 
     second = started("", "open the book at page 5")
@@ -142,6 +142,9 @@ test "the page says Not saved until the bookmark's folder is made" with scenario
     first = started("--page 2 --bookmark folder/mark", "Not saved")
     press(first, "w", "Moves 1")
     expect screen(first).contains("Not saved")
+    press(first, "q", "Nothing is saved.")
+    expect screen(first).contains("--page 2")
+    press(first, "n", "Not saved")
     write_file("folder/other", "")
     first.type_text("w")
     expect becomes_true(1s, () => not screen(first).contains("Not saved"))
@@ -170,6 +173,53 @@ test "with no home folder, the game can still be played" with scenarios {
     game = started("--page 1", "Not saved")
     press(game, "w", "Moves 1")
     expect screen(game).contains("Not saved")
+    press(game, "q", "Nothing is saved.")
     quit(game)
+  })
+}
+
+test "the question never says that a move is kept if saving it fails" with scenarios {
+  on_machine(() => {
+    game = started("--page 1", "Moves 0")
+    scenarios.set_disk_fault(:full)
+    press(game, "wq", "Nothing is saved.")
+    expect not game.terminal_output().contains("kept")
+    quit(game)
+    expect game.stderr().contains("popup: not saved: ")
+  })
+}
+
+test "once the question says that the place is kept, a power cut loses nothing" with scenarios {
+  delay = each(10ms, 200ms)
+  on_machine(() => {
+    first = started("--page 1", "Moves 0")
+    scenarios.set_disk_fault(:slow(delay))
+    press(first, "wwq", "Your place is kept.")
+    scenarios.power_loss()
+    scenarios.set_disk_fault(:ok)
+    quit(started("--page 1", "Moves 2"))
+  })
+}
+
+test "the question puts back a bookmark that was removed during play" with scenarios {
+  on_machine(() => {
+    first = started("--page 1", "Moves 0")
+    press(first, "w", "Moves 1")
+    scenarios.wait(1s)
+    scenarios.remove_file(usual_file)
+    press(first, "q", "Your place is kept.")
+    scenarios.power_loss()
+    quit(started("--page 1", "Moves 1"))
+  })
+}
+
+test "of games that start together on one bookmark, just one plays" with scenarios {
+  is_new = each(true, false)
+  on_machine(() => {
+    if not is_new { quit(started("--page 1", "Moves 0")) }
+    games = List.filled_by(3, _ => start_command("--page 1", has_terminal: true))
+    scenarios.wait(2s)
+    expect games.count(game => game.exit_code() == 1) == 2
+    quit(games.first_where(game => game.exit_code() is none) else panic("none is playing"))
   })
 }

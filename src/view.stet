@@ -157,7 +157,7 @@ fn handle_page_key(edit game: Game, key: Key, mods: Mods) -> Bool {
 
 fn draw_centered(edit frame: Frame, game: Game, saving: Saving, time: Duration) {
   if game.is_asking_to_quit {
-    return question.draw_question(edit frame, game.page_number())
+    return question.draw_question(edit frame, game.page_number(), saving)
   }
 
   if frame.columns < screen_columns or frame.rows < screen_rows {

@@ -23,10 +23,10 @@ fn render(edit session: ui.Session, edit game: Game, saving: Saving = :done) -> 
 }
 
 // Returns the game and the text on the screen after these keys are typed.
-fn typed(page_number: PageNumber, keys: Str) -> (Game, Text) {
+fn typed(page_number: PageNumber, keys: Str, saving: Saving = :done) -> (Game, Text) {
   var game = new_at(page_number), session = ui.Session.new((80, 24))
   session.send_keys(keys)
-  text = render(edit session, edit game).text()
+  text = render(edit session, edit game, saving).text()
   (game, text)
 }
 
@@ -294,9 +294,9 @@ fn quits(take game: Game, keys: Str) -> Bool {
 
 test "q asks first however often it's typed, and the key that stays does nothing else" {
   expect not quits(new_at(3), "sddqqq")
-  expect screen_after(3, "sddqqq").contains(each("want to quit?", "--page 3"))
+  expect typed(3, "sddqqq", :failed).1.contains(each("want to quit?", "--page 3"))
 
-  (game, screen) = typed(3, "sddqqqw")
+  (game, screen) = typed(3, "sddqqqw", :failed)
   expect not screen.contains("--page")
   expect game.board().page.terrain_at(game.board().pose.worm) is :hole
   expect game_after(3, "sddqqqwu").board().pose.worm == game.board().pose.worm.toward(:left)
@@ -335,20 +335,26 @@ test "q quits at once on the cover and at the ending" {
 }
 
 test "the question names the page that's open now" {
-  expect screen_after(1, "{to_tab}sssdwwddddddssdd q").contains("--page 2")
+  expect typed(1, "{to_tab}sssdwwddddddssdd q", :failed).1.contains("--page 2")
 }
 
 test "the whole question can be read, even in a window that's too small for the book" {
   var game = new_at(4), session = ui.Session.new(each((80, 24), (40, 10), (80, 3), (20, 6)))
   session.send_keys("q")
-  expect unwrapped(render(edit session, edit game).text())
-    == "Do you want to quit? Nothing is saved. Start with --page 4 to get back here. y: quit any other key: stay"
+  (saving, words) = each(
+    (Saving.done, "Your place is kept."),
+    (Saving.under_way, "Still saving."),
+    (Saving.failed, "Nothing is saved. Start with --page 4 to get back here."),
+  )
+
+  expect unwrapped(render(edit session, edit game, saving).text())
+    == "Do you want to quit? {words} y: quit any other key: stay"
 }
 
 test "the question can be drawn on a screen of any size" (columns: u8, rows: u8) {
   var game = new_at(1), session = ui.Session.new((Int(columns), Int(rows)))
   session.send_keys("q")
-  text = render(edit session, edit game).text()
+  text = render(edit session, edit game, each(Saving.all)).text()
   expect text.contains("y: quit") or columns < 40 or rows < 3
 }
 

@@ -38,6 +38,7 @@ fn main() {
     output: :terminal,
     rows: 24,
     columns: 80,
+    settings: [exec.EnvVar { name: "HOME", value: "." }],  // The real bookmark is left alone.
     input_permit: exec.any_input(),
   }
 
@@ -46,7 +47,7 @@ fn main() {
   var screen = tui.Pane.new(80, 24, 0)
   wait_for(terminal, edit screen, "open the book")
   terminal.add(" ".bytes)
-  for at, (title, keys) in walkthrough {
+  for (title, keys) in walkthrough {
     wait_for(terminal, edit screen, title)
 
     // A hint searches the whole page, which is the most work that a key can ask for.
@@ -55,7 +56,7 @@ fn main() {
 
     // A slip onto q costs nothing, and the hint is still there afterward.
     terminal.add("qqq".bytes)
-    wait_for(terminal, edit screen, "--page {at + 1}")
+    wait_for(terminal, edit screen, "Your place is kept.")
     terminal.add("w".bytes)
     wait_for(terminal, edit screen, "Hint: go to the stars")
     terminal.add("{keys} ".bytes)
