@@ -90,7 +90,7 @@ fn create(path: Path) -> (BookmarkFile, Bookmark) {
 // Returns what the file holds now, or none if it's missing. Fails with :exists if the name has gone
 // to some other file, since saving over that would lose it.
 fn BookmarkFile.reclaim(edit self) -> List<u8>? {
-  if not io.exists(@path) { return none }
+  if io.stat(@path) is none { return none }
   if @held is some(file) and is_at(@path, file) { return file.read_all() }
 
   // It may be a copy, or be left from a save that failed halfway.

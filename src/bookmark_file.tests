@@ -100,3 +100,11 @@ test "a power cut at any step of a save leaves the old bookmark or the new" {
   (_, found) = open("mark")
   expect found == open_at(3) or (found == open_at(2) and not has_saved)
 }
+
+test "a link is saved through, even if what it leads to is missing at first" {
+  file_details.make_symlink("mark", "link")
+  var (file, _) = open("link")
+  file.save(open_at(2))
+  file.save(open_at(3))
+  expect saved_in("mark") == open_at(3)
+}
