@@ -22,7 +22,7 @@ data Options {
   bookmark: cli.File?,  // keep your place in FILE, and not in ~/.popup-bookmark
 }
 
-Options is cli.Cli {}
+Options is cli.Cli { bookmark as "--bookmark FILE" }
 
 // How long the program has to finish after a signal such as SIGTERM.
 const time_to_stop = 5s

@@ -1,0 +1,50 @@
+// Tries the built program's bookmark on a real disk, with 20,000 moves to undo.
+import exec
+import tasks
+import ./player { Player }
+
+// Runs `work`, which has to take less than `limit`.
+fn timed<E>(what: Str, limit: Duration, work: fn() fails E) {
+  start = Clock.monotonic()
+  work()
+  taken = Clock.monotonic() - start
+  if taken > limit { panic("{what} took {taken}") }
+}
+
+fn resumed(moves: Int) -> Player {
+  var game = Player.new()
+  timed("starting", 1s, () => game.press(" ", "Moves {moves} "))
+  game
+}
+
+fn main() {
+  var game = resumed(0)
+  for round in 1..=100 {
+    game.press("da".repeat(100), "Moves {200 * round} ")
+
+    // The first game is saving nearly all the time, and each save replaces the file.
+    if round % 10 == 0 {
+      var second = Player.new()
+      game.press("du".repeat(100) + "?", "How a pop-up page works")
+      second.press("", "another game has it open")
+      second.end("", 1)
+      game.press(" ", "Moves {200 * round} ")
+    }
+  }
+
+  game.end("qy", 0)
+  game = resumed(20_000)
+  timed("twenty undos", 2s, () => {
+    for undone in 1..=20 { game.press("u", "Moves {20_000 - undone} ") }
+  })
+
+  game.hang_up()
+  game = resumed(19_980)
+  game.press("u", "Moves 19979 ")
+  _ = exec.stop(game.child, :term, 10s)
+  game = resumed(19_979)
+  game.press("u", "Moves 19978 ")
+  _ = tasks.sleep(1s)
+  _ = exec.stop(game.child, :kill, 10s)
+  resumed(19_978).end("\x03", 130)
+}
