@@ -78,10 +78,20 @@ pub fn Trail.undo(edit self) -> Bool {
   true
 }
 
+pub spec fn Trail.history(self) -> [Turn] {
+  (turn, before) = @came_by else return []
+  before.history() + [turn]
+}
+
 // Returns all that can be undone, oldest first.
 pub fn Trail.turns(self) -> List<Turn> {
+  claim result == @history()
+
   var turns = List<Turn>(), link = copy @came_by
   while link is some((turn, before)) {
+    invariant @history()
+      == (if link is some((last, rest)) { rest.history() + [last] } else { [] }) + turns.reversed()
+
     turns.push(turn)
     link = copy before.came_by
   }
@@ -89,12 +99,62 @@ pub fn Trail.turns(self) -> List<Turn> {
   turns.reversed()
 }
 
+// Returns this trail as it was after its first `count` turns.
+spec fn Trail.after_turns(self, count: Int) -> Trail {
+  if @came_by is some((_, before)) and @history().size > count {
+    before.after_turns(count)
+  } else {
+    self
+  }
+}
+
+proof fn begins_as_found(trail: Trail) {
+  claim trail.after_turns(0).came_by is none and trail.after_turns(0).board.page == trail.board.page
+
+  if trail.came_by is some((_, before)) { begins_as_found(before.value) }
+}
+
+proof fn goes_by_history(trail: Trail, at: Int) {
+  require 0 <= at < trail.history().size
+  claim trail.after_turns(at + 1).follows(trail.after_turns(at), trail.history()[at])
+
+  if trail.came_by is some((_, before)) and at < before.history().size {
+    goes_by_history(before.value, at)
+  }
+}
+
 // Plays these turns on the page as it's found. Returns none if one of them is refused.
 pub fn Trail.replay(take page: Page, turns: [Turn]) -> Trail? {
   claim if result is some(trail) { trail.board.page == old page }
 
+  // The turns of any trail give back just that trail.
+  claim every played: Trail {
+    if played.board.page == old page and played.history() == turns { result == played }
+  }
+
   var trail = Trail.new(page)
-  for turn in turns {
+  prove every played: Trail {
+    if played.board.page == old page { trail == played.after_turns(0) }
+  } by {
+    begins_as_found(played)
+  }
+
+  for at, turn in turns {
+    invariant trail.board.page == old page
+    invariant every played: Trail {
+      if played.board.page == old page and played.history() == turns {
+        trail == played.after_turns(at)
+      }
+    }
+
+    prove every played: Trail {
+      if played.history() == turns {
+        played.after_turns(at + 1).follows(played.after_turns(at), turn)
+      }
+    } by {
+      goes_by_history(played, at)
+    }
+
     match turn {
       :act(action) => _ = trail.act(action) catch _ { return none }
       :restart => trail.restart()

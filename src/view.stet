@@ -86,6 +86,19 @@ fn handle_key(edit game: Game, key: Key, mods: Mods) -> Bool {
     }
   }
 
+  // No key changes a page that isn't the current one.
+  claim game.bookmark.keeps_other_pages(old game.bookmark)
+
+  // Only Space on the goal changes a best, and none is ever lost or made worse.
+  claim every at in 0..game.bookmark.pages.size {
+    (before, after) = ((old game).bookmark.pages[at], game.bookmark.pages[at])
+    after.best == before.best
+      or (key is :char(' ') | :enter
+        and before.trail.board.is_finished()
+        and after.best == before.trail.moves
+        and if before.best is some(best) { before.trail.moves < best })
+  }
+
   if game.is_asking_to_quit { return handle_answer(edit game, key, mods) }
   if mods is not :plain | :shift { return false }
   if key is :char('q') {
