@@ -15,7 +15,9 @@ pub type Bookmark {
   // Neither a board nor one that undo goes back to is ever from another page.
   claim every at in 0..@pages.size { @pages[at].trail.board.page == book.pages[at] }
   // A best is never below the fewest possible.
-  claim every at in 0..@pages.size { is_possible_best(@pages[at].best, at + 1) }
+  claim every at in 0..@pages.size {
+    if @pages[at].best is some(best) { best >= book.fewest_moves[at] }
+  }
 
 pub fn is_possible_best(best: Int?, page_number: PageNumber) -> Bool {
   moves = best else return true

@@ -29,13 +29,27 @@ pub table Flaw   | message: LogLine {
 
 fn sealed(body: [u8]) -> List<u8> { concat([heading, crc.crc32(0, body).be_bytes(), body]) }
 
-pub fn encode(bookmark: Bookmark) -> List<u8> {
+spec fn SavedBookmark.describes(self, bookmark: Bookmark) -> Bool {
+  @page_number == bookmark.page_number
+    and @pages.size == bookmark.pages.size
+    and every at in 0..@pages.size {
+      @pages[at].turns == bookmark.pages[at].trail.history()
+        and @pages[at].facing == bookmark.pages[at].facing
+        and @pages[at].best == bookmark.pages[at].best
+    }
+}
+
+fn describe(bookmark: Bookmark) -> SavedBookmark {
+  claim result.describes(bookmark)
+
   pages = bookmark.pages.map(progress => {
     SavedPage { turns: progress.trail.turns(), facing: progress.facing, best: progress.best }
   })
 
-  sealed(bytes.encode(SavedBookmark { page_number: bookmark.page_number, pages }))
+  SavedBookmark { page_number: bookmark.page_number, pages }
 }
+
+pub fn encode(bookmark: Bookmark) -> List<u8> { sealed(bytes.encode(describe(bookmark))) }
 
 // Fails with a Flaw unless a bookmark could begin with these bytes.
 pub fn check_heading(contents: [u8]) {
@@ -53,15 +67,30 @@ pub fn decode(contents: [u8]) -> Bookmark {
 }
 
 fn restore(saved: SavedBookmark) -> Bookmark {
+  claim every original: Bookmark {
+    if saved.describes(original) { succeeds and result == original }
+  }
+
   page_number = PageNumber.of(saved.page_number) else fail Flaw.other_book
   if saved.pages.size != book.pages.size { fail Flaw.other_book }
 
   var pages = List<Progress>()
   for at, page in saved.pages {
+    invariant every original: Bookmark {
+      if saved.describes(original) { pages == original.pages[..at] }
+    }
+
     if not bookmark.is_possible_best(page.best, at + 1) { fail Flaw.best_too_low }
     trail = Trail.replay(book.pages[at], page.turns) else fail Flaw.refused_move
     pages.push(Progress { trail, facing: page.facing, best: page.best })
   }
 
   Bookmark.of(page_number, pages)
+}
+
+// Every bookmark is accepted when it's read back, and is just the same.
+pub fn reads_back(bookmark: Bookmark) -> Bool {
+  claim succeeds and result
+
+  decode(encode(bookmark)) == bookmark
 }
