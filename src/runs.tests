@@ -69,6 +69,15 @@ test "Ctrl-C and signals lose nothing" with scenarios {
   })
 }
 
+test "keys that arrive together with Ctrl-C are kept" with scenarios {
+  on_machine(() => {
+    first = started("--page 1", "Moves 0")
+    first.type_text("wwx\x03")
+    expect first.wait_for_exit(1s) == 130
+    quit(started("--page 1", "Moves 2"))
+  })
+}
+
 test "after the ending, the next run starts at the first page" with scenarios {
   on_machine(() => {
     first = started("--page 8", "Moves 0")
