@@ -63,9 +63,9 @@ None.
 - A missing bookmark is a new book, and is made as the game starts. One that can't be read, is
   empty, cut short or damaged, isn't a bookmark, breaks a rule or is in use by another game is named
   on standard error with the reason, and left untouched. The game then ends with status 1.
-- With no home folder, or after a save fails, the page shows `Not saved` until a save works. Saving
-  is tried again twice a second. If the last try fails too, the game says why as it ends, with its
-  usual status.
+- With no home folder, or after a save fails, the page shows `Not saved` until a save works. A failed
+  save is tried again twice a second. If the last try fails too, the game says why as it ends, with
+  its usual status.
 - A save never replaces a file that the game hasn't read or written, such as a bookmark on a disk
   that's plugged in later. That counts as a failed save.
 - With 20,000 moves to undo, keys still answer at once, and the game starts within a second.
