@@ -1,7 +1,11 @@
 # Notes
 
 ## Open questions
-None.
+- Is it right that `b` is refused where it would strand the worm? The ticket has it work from
+  anywhere, but that breaks rule 6 on pages 6 and 7, where a wing or a bridge can be left out of reach
+  of the start. With `_` for Space, try `wdd_wdddddwwdwwDb` on page 6. Rule 6 was kept. From some of
+  those places on page 6, more `b`s could still lead out. They're refused too, since hints never
+  suggest `b`, and so would have no way to show.
 
 ## Rules that must always hold
 1. When I move a tab, everything that's linked to it moves exactly one step, each pivot reverses the
@@ -23,6 +27,9 @@ None.
     undoing.
 11. A page's best changes only when I finish it, never gets worse, and is never below the fewest
     possible.
+12. `b` moves nothing but the worm, and is no way to earn a star.
+13. One undo takes all of a `b` back, the 25 moves too, in this run or a later one.
+14. A bookmark that was saved before there was a `b` opens with everything that it had.
 
 ## Other rules
 - The back of a page isn't mirrored. It's drawn as if seen through the paper, so that left means
@@ -40,8 +47,14 @@ None.
   the end of its slot, gets no warning.
 - Space prefers the goal, then a hole, then a joint, then a tab.
 - Undo goes back to when the page was first opened or last finished, and takes back a restart too.
-- Each step, push, pull, crawl, gluing or peeling is one move. Refusals, hints and turning the page
-  are none. A restart sets the count to 0, and undo brings back the count from before.
+- On a page, `b` takes the worm to the page's start, on the front, and its words replace any hint.
+  The worm faces the way that it did.
+- `b` is refused if the worm is there already, or if the goal couldn't be reached from there without
+  another `b`, an undo or a restart. The second says "You can't hurry back now: you'd be stranded
+  where you began."
+- Each step, push, pull, crawl, gluing or peeling is one move, and `b` is 25. Refusals, hints and
+  turning the page are none. A restart sets the count to 0, and undo brings back the count from
+  before.
 - On the goal, "You made it in ..." takes the place of the story alone. A hint, a refusal or an undo
   there still has its own words.
 - Space on the goal finishes the page. The count becomes its best, unless that's already lower, and
@@ -51,9 +64,9 @@ None.
   goes back to that screen unchanged. In the help, it only closes the help. No page is locked.
 - In the contents, a star marks a best that equals the fewest, and "in progress" marks a page with
   anything to undo, even if that's only a restart.
-- A hint is the next push, pull, crawl or use of glue on the way that takes the fewest keys. It
-  stays up while the worm only walks, until the worm bumps into something or reaches the goal.
-  Stars mark where to do it, unless the worm is there already, and then the hint says so.
+- A hint is the next push, pull, crawl or use of glue on the way that takes the fewest keys
+  without `b`. It stays up while the worm only walks, until the worm bumps into something or reaches
+  the goal. Stars mark where to do it, unless the worm is there already, and then the hint says so.
 - The game can be played without color. Bare paper has a dot, even under a slot, and a gap has none.
 - In a window that's too small, a notice takes the book's place. The keys still work.
 - The bookmark keeps the current page, and each page's position, count, best, all that can be undone
