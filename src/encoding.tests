@@ -1,4 +1,6 @@
+import codec
 import ./board { Action }
+import ./playing
 import ./solver { solve }
 
 type Choice = act(Action) | undo | restart | finish | turn_to(PageNumber)
@@ -79,4 +81,31 @@ test "a move that can't be made is refused, even if only undo would lead back to
 test "whatever a forged page says, it's refused or read as just that" (page: SavedPage) {
   file = forged(1, page)
   expect encode(decode(file) catch _ { return }) == file
+}
+
+// The program wrote these two files before it had a `b`. From page 1, the keys for the first were
+// `wwdwddssswwddddddssddd csss wwdd dd r`, and those for the second were `ddwwwdssWa`.
+const old_hex = "706f70757020626f6f6b6d61726b0a7f191eea822f3e0268a803381470671fdb1660c00655e060c0"
+  + "0655e060c00655e060c00655e069c1c168c13682c06348c1c168c13682c06348c1c168c13682c006"
+  + "55c1c168c13682c00655c1c168c0d648c1c168c13682c00655c1c168c13682c00655c1c168c0c518"
+  + "c070efc00655e060c00655e060c00655e060c0065505"
+
+const old_hex_with_pull =
+  "706f70757020626f6f6b6d61726b0aa6976c35822f3e0268a803381470671fdbe06ac1c168c13682"
+    + "c00655c1c168c13682c00655c1c168c13682c06348c1c168c13682c06348c1c168c13682c06348c1"
+    + "c168c13682c00655c1c168c13682c0ac84c1c168c13682c0ac84c1c168c15391c06348c1c168c136"
+    + "82c03afec03afee060c00655e060c00655e060c00655e060c00655e060c00655e060c00655e060c0"
+    + "065501"
+
+pub fn old_file() -> List<u8> { codec.from_hex(old_hex) else panic("it isn't hex") }
+
+fn acts(letters: Str) -> List<Choice> {
+  letters.char_list().map(letter => Choice.act(playing.action_of(letter)))
+}
+
+test "a file from before there was a b opens with everything that it had" {
+  expect decode(old_file())
+    == played([Choice.finish, :turn_to(5)] + acts("wwddoddg") + [Choice.restart])
+  expect decode(codec.from_hex(old_hex_with_pull) else panic("it isn't hex"))
+    == played(acts("ddwwwdssWa"))
 }

@@ -5,7 +5,7 @@ import ./page { Page }
 import ./solver { all_actions }
 
 // Walks and pulls are the game's own keys, o is for a hole, and g is for glue.
-table action_of(letter: Char) -> Action {
+pub table action_of(letter: Char) -> Action {
   'w'  => :walk(:up)
   'a'  => :walk(:left)
   's'  => :walk(:down)
