@@ -5,20 +5,31 @@ import ./linkage { Step }
 import ./mechanism {
   Jam, covers, is_clear, is_forced, is_moved_by, is_real, passes_through_nothing,
 }
-import ./page { Cover, Direction, Fixing, Offset, Page, Part, Side, Spot }
+import ./page { Arrangement, Cover, Direction, Fixing, Offset, Page, Part, Side, Spot }
 
 // All that can change on a page.
 pub data Pose { offsets: List<Offset>, fixings: List<Fixing>, worm: Spot, glue: Size }
+
+pub fn Pose.arrangement(self) -> Arrangement {
+  Arrangement { offsets: @offsets, fixings: @fixings }
+}
 
 pub type Action =
   | walk(Direction)  // Walking into a tab pushes it.
   | pull(Direction)  // Steps this way, and drags the tab that's on the opposite side.
   | crawl
   | reglue  // Glues the loose joint that's underfoot, or peels it apart.
+  | hurry   // Goes straight back to the page's start.
+
+// How many moves this counts as.
+pub fn Action.cost(self) -> Size {
+  if self is :hurry { 25 } else { 1 }
+}
 
 pub type Deed =
   | walked
   | crawled
+  | hurried
   | glued(joint: Size)
   | peeled(joint: Size)
   | slid(driver: Size, steps: List<Step>)
@@ -35,6 +46,8 @@ pub type Refusal =
   | jammed(driver: Size, jam: Jam)
   // The pieces could move by these steps, but the worm would have nowhere to stand.
   | no_footing(spot: Spot, steps: List<Step>)
+  | already_at_start
+  | dead_end
 
 pub type Board { pub readonly page: Frozen<Page>, pub readonly pose: Pose }
   claim @pose.fixings.size == @page.joints.size
@@ -88,6 +101,13 @@ pub spec fn Board.is_as_found(self) -> Bool {
 pub fn Board.new(take page: Page) -> Board {
   claim result.page == old page and result.is_as_found()
 
+  Board.sharing(Frozen.of(page))
+}
+
+// Returns this page as it's found, without making a copy of it.
+pub fn Board.sharing(take page: Frozen<Page>) -> Board {
+  claim result.page == old page and result.is_as_found()
+
   offsets: List<Offset> = List.filled(page.pieces.size, 0)
   if not mechanism.is_laid_out(page, offsets) or not can_stand(page, offsets, page.start) {
     panic("a page starts with something out of place")
@@ -100,7 +120,7 @@ pub fn Board.new(take page: Page) -> Board {
     glue: page.spare_glue,
   }
 
-  Board { page: Frozen.of(page), pose }
+  Board { page, pose }
 }
 
 pub fn Board.is_finished(self) -> Bool { @pose.worm == @page.goal }
@@ -163,7 +183,7 @@ fn Board.grip(self, action: Action) -> (Size, Direction)? {
   match action {
     :walk(direction) => (try @tab_toward(direction), direction)
     :pull(direction) => (try @tab_toward(direction.opposite), direction)
-    :crawl | :reglue => none
+    :crawl | :reglue | :hurry => none
   }
 }
 
@@ -192,6 +212,7 @@ pub fn Board.act(edit self, action: Action) -> Deed {
     :pull(_) => fail Refusal.no_tab
     :crawl => @crawl()
     :reglue => @reglue()
+    :hurry => @hurry()
   }
 }
 
@@ -211,6 +232,15 @@ fn Board.crawl(edit self) -> Deed {
 
   @pose.worm = target
   :crawled
+}
+
+fn Board.hurry(edit self) -> Deed {
+  start = @page.start
+  if @pose.worm == start { fail Refusal.already_at_start }
+  if not can_stand(@page, @pose.offsets, start) { fail Refusal.no_way(start) }
+  if @page.dead_ends.has(@pose.arrangement()) { fail Refusal.dead_end }
+  @pose.worm = start
+  :hurried
 }
 
 fn Board.reglue(edit self) -> Deed {

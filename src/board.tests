@@ -3,6 +3,9 @@ import ./playing { played }
 
 fn front(x: Int, y: Int) -> Spot { Spot { side: :front, x, y } }
 
+// Returns the page in this pose, whether or not play leads there.
+pub fn posed(page: Page, pose: Pose) -> Board { Board { page: Frozen.of(page), pose } }
+
 // On the first page, this walks to the cell above the tab.
 const to_tab = "ddwwwd"
 
@@ -122,4 +125,30 @@ test "a pull that would back the worm off a ledge moves nothing" {
   var board = Board.new(ledge)
   expect board.act(:pull(:down)) fails :no_footing(Spot { x: 6, y: 7, .. }, [1, -1])
   expect board.pose.offsets == [0, 0]
+}
+
+test "hurrying back moves the worm to the start, and nothing else" {
+  (page_number, letters) = each((1, "{to_tab}sss"), (2, "wwdoass"), (5, "{to_flap}g"))
+  var board = played(page_number, letters)
+  before = board.pose
+  expect board.act(:hurry) == :hurried and board.pose == Pose { ..before, worm: front(0, 4) }
+  expect board.act(:hurry) fails :already_at_start
+}
+
+test "the worm doesn't hurry back to where it would be stranded" {
+  var board = each(
+    played(6, "wddowdddddwwdwwD"),
+    played(7, "ddowwwddaasssoddddwwwwaowaDssDddddWwwwaoaaaosddsssaaawwDwwodddodsssW"),
+  )
+
+  expect board.act(:hurry) fails :dead_end
+}
+
+// No page of the book leads to this, but a new one could.
+test "the worm doesn't hurry back into a tab, or to where a bridge has left" {
+  pose = played(1, "{to_tab}sss").pose
+  start = each(front(3, 5), front(5, 5))
+  var board = posed(Page { ..book.pages[0], start }, pose)
+  expect board.act(:hurry) fails :no_way(_)
+  expect board.pose == pose
 }

@@ -4,16 +4,18 @@ import ./page { Page }
 import ./sketch { Sketch, flap, piece, pivot }
 import ./solver
 
+// Searching every page for dead ends would take more steps than a constant may. book.tests shows
+// that the other six have none.
 pub const pages: List<Page> = [
-  moat,
-  watchtower,
-  sentries,
-  torn_bridge,
-  tangle,
-  herons,
-  harbor,
-  crane,
-].map(each => each.to_page())
+  moat.to_page(),
+  watchtower.to_page(),
+  sentries.to_page(),
+  torn_bridge.to_page(),
+  tangle.to_page(),
+  solver.with_dead_ends(herons.to_page()),
+  solver.with_dead_ends(harbor.to_page()),
+  crane.to_page(),
+]
 
 pub type PageNumber = Int where 1 <= it <= pages.size, "must be a page of the book, from 1 to 8"
 

@@ -74,8 +74,21 @@ test "a forged file is refused if it breaks a rule" {
 }
 
 test "a move that can't be made is refused, even if only undo would lead back to it" {
-  turns: List<Turn> = [:act(each(Action.walk(:left), :pull(:up), :crawl, :reglue)), :restart]
+  turns: List<Turn> = [
+    :act(each(Action.walk(:left), :pull(:up), :crawl, :reglue, :hurry)),
+    :restart,
+  ]
   expect decode(forged(1, SavedPage { ..untouched, turns })) fails Flaw.refused_move
+}
+
+test "a hurry into a dead end is refused in a file too" {
+  var pages = List.filled(8, untouched)
+  pages[5].turns =
+    "wddowdddddwwdwwDb".char_list().map(letter => Turn.act(playing.action_of(letter)))
+  expect decode(sealed(bytes.encode(SavedBookmark {
+    page_number: 6,
+    pages,
+  }))) fails Flaw.refused_move
 }
 
 test "whatever a forged page says, it's refused or read as just that" (page: SavedPage) {

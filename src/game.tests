@@ -1,6 +1,5 @@
 import ./page { Offset, Page, Part, Spot }
-import ./playing { played, reachable }
-import ./solver { all_actions }
+import ./playing { all_actions, played, reachable }
 
 // Returns a game that has this page of a new book open.
 pub fn new_at(page_number: PageNumber) -> Game {

@@ -21,7 +21,7 @@ spec fn Board.grips(self, action: Action, piece: Size) -> Bool {
   match action {
     :walk(direction) => @has_tab_at(piece, @pose.worm.toward(direction))
     :pull(direction) => @has_tab_at(piece, @pose.worm.toward(direction.opposite))
-    :crawl | :reglue => false
+    :crawl | :reglue | :hurry => false
   }
 }
 
@@ -48,6 +48,12 @@ spec fn Board.stands_on(self, joint: Size, fixing: Fixing) -> Bool {
   joint < @page.joints.size and @joint_spot(joint) == @pose.worm and @pose.fixings[joint] == fixing
 }
 
+spec fn Board.is_dead_end(self) -> Bool {
+  any listed in @page.dead_ends {
+    listed.offsets == @pose.offsets and listed.fixings == @pose.fixings
+  }
+}
+
 // Whether this action may do this deed here, and leaves the page in the pose `after`.
 spec fn Board.leads_to(self, after: Pose, action: Action, deed: Deed) -> Bool {
   match deed {
@@ -62,6 +68,10 @@ spec fn Board.leads_to(self, after: Pose, action: Action, deed: Deed) -> Bool {
       and every piece in 0..@page.pieces.size {
         not @is_covered_by(piece, @pose.worm) and not @is_covered_by(piece, after.worm)
       }
+    :hurried => action is :hurry
+      and @pose.worm != @page.start
+      and not @is_dead_end()
+      and after == Pose { ..@pose, worm: @page.start }
     :peeled(joint) => action is :reglue
       and @stands_on(joint, :glued)
       and after.fixings == @pose.fixings.with_item_at(joint, :unglued)
@@ -88,6 +98,8 @@ spec fn Board.leads_to(self, after: Pose, action: Action, deed: Deed) -> Bool {
 // Whether this refusal gives a true reason why this action can't be taken here.
 spec fn Board.has_reason(self, action: Action, refusal: Refusal) -> Bool {
   match refusal {
+    :no_way(spot) if action is :hurry =>
+      spot == @page.start and not is_safe(@page, @pose.offsets, spot)
     :no_way(spot) => action is :walk(direction)
       and @grips_nothing(action)
       and spot == @pose.worm.toward(direction)
@@ -123,5 +135,7 @@ spec fn Board.has_reason(self, action: Action, refusal: Refusal) -> Bool {
       and any after: List<Offset> {
         is_moved_by(@pose.offsets, steps, after) and not is_safe(@page, after, spot)
       }
+    :already_at_start => action is :hurry and @pose.worm == @page.start
+    :dead_end => action is :hurry and @pose.worm != @page.start and @is_dead_end()
   }
 }

@@ -123,6 +123,9 @@ pub type Fixing = firm | glued | unglued
 // it's a flap, which is a part of the link's first piece.
 pub data Joint { link: Link, x: Column, y: Row, starts_as: Fixing }
 
+// How a page's pieces and glue lie.
+pub data Arrangement { offsets: List<Offset>, fixings: List<Fixing> }
+
 // What the gaps and walls on the front are drawn as.
 pub type Setting = meadow | castle | sky
 
@@ -140,6 +143,8 @@ pub data Page {
   goal: Spot,
   // Whether the goal is the crane, and not just the corner of the page.
   has_crane: Bool,
+  // The arrangements in which a worm that hurried back to the start would be cut off from the goal.
+  dead_ends: List<Arrangement> = [],
 } where joints.all(joint => joint.link.first < pieces.size and joint.link.second < pieces.size)
 
 pub fn Page.terrain_at(self, spot: Spot) -> Terrain {

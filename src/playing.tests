@@ -2,9 +2,11 @@
 import ./board { Action, Board, Pose }
 import ./book
 import ./page { Page }
-import ./solver { all_actions }
+import ./solver { plain_actions }
 
-// Walks and pulls are the game's own keys, o is for a hole, and g is for glue.
+pub const all_actions: List<Action> = plain_actions + [:hurry]
+
+// Walks, pulls and b are the game's own keys, o is for a hole, and g is for glue.
 pub table action_of(letter: Char) -> Action {
   'w'  => :walk(:up)
   'a'  => :walk(:left)
@@ -16,6 +18,7 @@ pub table action_of(letter: Char) -> Action {
   'D'  => :pull(:right)
   'o'  => :crawl
   'g'  => :reglue
+  'b'  => :hurry
   else => panic("no such action")
 }
 

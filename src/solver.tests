@@ -17,16 +17,16 @@ test "a hint skips the walking" {
   expect hint(played(1, "ddwwwdsss")) is none
 }
 
-// Returns the fewest actions that reach the goal from each of these positions. Unlike `solve`, it
-// spreads outward from the goal, which works because book.tests shows that every action can be
-// taken back.
-fn distances_to_goal(boards: [Board]) -> Map<Pose, Int> {
+// Returns the fewest plain actions that reach the goal from each of these positions. Unlike
+// `solve`, it spreads outward from the goal, which works because book.tests shows that each of them
+// can be taken back.
+pub fn distances_to_goal(boards: [Board]) -> Map<Pose, Int> {
   var frontier = boards.filter(board => board.is_finished()), distance = 0
   var distances = Map.of(frontier, board => (board.pose, 0))
   while not frontier.is_empty() {
     distance += 1
     for board in replace(edit frontier, []) {
-      for action in all_actions {
+      for action in plain_actions {
         var next = copy board
         _ = next.act(action) catch _ { continue }
         if distances.has(next.pose) { continue }

@@ -19,8 +19,8 @@ pub type Trail {
     none => @board.is_as_found() and @moves == 0
     some((:restart, before)) =>
       @board.page == before.board.page and @board.is_as_found() and @moves == 0
-    some((:act(action), before)) =>
-      identical(board_after(before.board, action), @board) and @moves == before.moves + 1
+    some((:act(action), before)) => identical(board_after(before.board, action), @board)
+      and @moves == before.moves + if action is :hurry { 25 } else { 1 }
   }
 
 // Returns the board that Board.act gives for this action, or none if it's refused. Claims use this,
@@ -49,7 +49,7 @@ pub fn Trail.act(edit self, action: Action) -> Deed {
 
   var board = copy @board
   deed = board.act(action)
-  self = Trail { board, moves: @moves + 1, came_by: (:act(action), Frozen.of(self)) }
+  self = Trail { board, moves: @moves + action.cost(), came_by: (:act(action), Frozen.of(self)) }
   deed
 }
 
@@ -57,11 +57,7 @@ pub fn Trail.act(edit self, action: Action) -> Deed {
 pub fn Trail.restart(edit self) {
   claim @follows(old self, :restart)
 
-  self = Trail {
-    board: Board.new(copy @board.page.value),
-    moves: 0,
-    came_by: (:restart, Frozen.of(self)),
-  }
+  self = Trail { board: Board.sharing(@board.page), moves: 0, came_by: (:restart, Frozen.of(self)) }
 }
 
 // Whether this trail is `later` without its last turn, or is `later` itself if that had none.

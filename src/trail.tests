@@ -13,3 +13,11 @@ test "a very long trail can be copied, undone and dropped" {
   var shorter = copy trail
   expect shorter.undo() and shorter.moves == 199_999 and trail.moves == 200_000
 }
+
+test "hurrying back counts as 25 moves, and one undo takes it all back" {
+  var trail = Trail.new(book.pages[0])
+  _ = trail.act(:walk(:right))
+  before = copy trail
+  expect trail.act(:hurry) == :hurried and trail.moves == 26
+  expect trail.undo() and trail == before
+}

@@ -67,6 +67,7 @@ fn describe_deed(board: Board, deed: Deed) -> Text {
   page = board.page
   match deed {
     :walked | :crawled => page.story
+    :hurried => "You hurry back to where you began. That counts as {Action.hurry.cost()} moves."
     :glued(joint) => describe_gluing(board, joint)
     :peeled(joint) =>
       "You peel off the glue, and keep it. The {name_joined(page, joint)} come apart here."
@@ -130,6 +131,8 @@ fn describe_refusal(board: Board, refusal: Refusal) -> Text {
     }
     :jammed(_, jam) => "Nothing moves: {describe_cause(board, jam.cause)}."
     :no_footing(_, _) => "Nothing moves: you'd have nowhere to stand."
+    :already_at_start => "You're already where you began."
+    :dead_end => "You can't hurry back now: you'd be stranded where you began."
   }
 }
 
@@ -141,6 +144,7 @@ fn describe_move(page: Page, move: Move) -> Text {
   match move.deed {
     :walked => "walk on"
     :crawled => "crawl through the hole"
+    :hurried => panic("a hint never hurries back")
     :glued(joint) => "glue the {joint_noun(page, joint)}"
     :peeled(joint) => "peel the {joint_noun(page, joint)} apart"
     :slid(driver, steps) => {
@@ -192,6 +196,7 @@ fn describe_action(board: Board, action: Action) -> Text {
     :walk(direction) => "push the tab {direction}"
     :pull(direction) => "pull the tab {direction}"
     :crawl => "crawl through the hole"
+    :hurry => panic("Space never hurries back")
     :reglue => {
       at = board.loose_joint_underfoot() else panic("there's no joint to describe")
       noun = joint_noun(board.page, at)

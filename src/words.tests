@@ -4,9 +4,8 @@ import ./game { every_tug }
 import ./linkage { Link }
 import ./mechanism { Jam, slide }
 import ./page { Color, Fixing, Joint }
-import ./playing { played, reachable }
+import ./playing { all_actions, played, reachable }
 import ./sketch { Sketch, piece, pivot }
-import ./solver { all_actions }
 
 test "all that can be said about a page fits in two rows" {
   set_time_limit(120s)
