@@ -1,5 +1,6 @@
 // Draws the help, which shows each thing that's on a page and says what it does.
 import extra/tui { Frame, Style }
+import ./board { Action }
 import ./layout { put_centered, put_wrapped, screen_columns, screen_rows }
 import ./page { PartKind }
 import ./sheet { Sheet, Sprite }
@@ -65,6 +66,8 @@ pub fn draw_help(edit frame: Frame) {
     put_wrapped(edit frame, column + 4, row, 35, entry.text, Style {})
   }
 
+  hurry = "Press b to hurry back to where you began. That counts as {Action.hurry.cost()} moves."
+  put_centered(edit frame, screen_columns / 2, screen_rows - 4, hurry, Style {})
   note = "The back is drawn as if seen through the paper, so left is left on both sides."
   put_centered(edit frame, screen_columns / 2, screen_rows - 3, note, Style {})
   put_centered(edit frame, screen_columns / 2, screen_rows - 1, "Space: back to the page", Style {

@@ -2,6 +2,7 @@
 import unix { SignalKind }
 import extra/tui
 import server/scenarios { HostProcess, becomes_true, read_file_bytes, start_command, write_file }
+import ./encoding
 import ./main
 
 fn on_machine(scene: fn()) {
@@ -230,5 +231,33 @@ test "of games that start together on one bookmark, just one plays" with scenari
     scenarios.wait(2s)
     expect games.count(game => game.exit_code() == 1) == 2
     quit(games.first_where(game => game.exit_code() is none) else panic("none is playing"))
+  })
+}
+
+test "the next run has a hurry, and can undo it" with scenarios {
+  on_machine(() => {
+    first = started("--page 5", "Moves 0")
+    press(first, "wwdd dd b", "Moves 33")
+    expect screen(first).contains("Glue ●○")
+    sides = screen(first).lines()[..20].join("\n")
+    quit(first)
+
+    second = started("", "open the book at page 5")
+    press(second, " ", sides)
+    press(second, "u", "Moves 8")
+    expect screen(second).contains("Glue ●○") and screen(second).contains("Space: glue the flap")
+    quit(second)
+  })
+}
+
+test "a bookmark from before there was a b can be played on" with scenarios {
+  on_machine(() => {
+    write_file(usual_file, encoding.old_file())
+    game = started("", "open the book at page 5")
+    press(game, "c", "22 *")
+    press(game, " u", "Moves 8")
+    expect screen(game).contains("Space: glue the flap")
+    press(game, "b", "Moves 33")
+    quit(game)
   })
 }

@@ -160,6 +160,7 @@ fn handle_page_key(edit game: Game, key: Key, mods: Mods) -> Bool {
     :char(' ') | :enter => game.do_nearest_action()
     :char('u') | :backspace => game.undo()
     :char('r') => game.restart()
+    :char('b') => game.act(:hurry)
     :char('h') => game.ask_for_hint()
     :char('?') => game.open_help()
     else => return false
