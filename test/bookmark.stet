@@ -17,6 +17,24 @@ fn resumed(moves: Int) -> Player {
   game
 }
 
+// Page 6 has the most dead ends to look through, for each hurry and again as the game starts.
+fn hurry_often() {
+  var game = resumed(19_978)
+  game.press("csssss ", "Page 6 of 8")
+  for round in 1..=100 { game.press("db".repeat(100), "Moves {2600 * round} ") }
+  game.end("qy", 0)
+
+  game = resumed(260_000)
+  timed("twenty undos and hurries", 2s, () => {
+    for _ in 0..10 {
+      game.press("u", "Moves 259975 ")
+      game.press("b", "Moves 260000 ")
+    }
+  })
+
+  game.end("qy", 0)
+}
+
 fn main() {
   var game = resumed(0)
   for round in 1..=100 {
@@ -47,4 +65,5 @@ fn main() {
   _ = tasks.sleep(1s)
   _ = exec.stop(game.child, :kill, 10s)
   resumed(19_978).end("\x03", 130)
+  hurry_often()
 }
