@@ -2,6 +2,7 @@
 import extra/term_ui as ui
 import extra/tui { Frame, Key, Mods, Style }
 import ./autosave { Saving }
+import ./board { Pose }
 import ./book { PageNumber }
 import ./contents
 import ./crane
@@ -83,6 +84,18 @@ fn handle_key(edit game: Game, key: Key, mods: Mods) -> Bool {
       game.page_number() == chosen and identical(game.bookmark.pages, old game.bookmark.pages)
     } else {
       game.has_only_browsed_from(old game)
+    }
+  }
+
+  // Unless it's refused, b on a page moves just the worm, as one turn of 25 moves.
+  claim if is_letter(key, mods, 'b') and not was_asking and old game.chosen is none {
+    (before, after) = ((old game).trail(), game.trail())
+    if (old game).stage is not :reading or game.news is :refused(_) {
+      identical(after, before)
+    } else {
+      after.board.pose == Pose { ..before.board.pose, worm: before.board.page.start }
+        and after.moves == before.moves + 25
+        and after.follows(before, :act(:hurry))
     }
   }
 
