@@ -45,3 +45,64 @@ All of this was with the built program, on a terminal.
 It read as if Space, a hint and the help were proved from the key on. In a scratch copy where Space
 restarts the page, `h` also undoes and `?` also restarts, all nine claims about keys were still
 proved. README.md now says that this link is only tested.
+
+## 2027-01-09, a second review, at 1bdec84
+
+The code is as it was for the review above, and that review's bug is still there.
+
+### Bug: a bookmark that's moved in during a save is saved over, with no warning
+The review above found that a file which arrives by `mv` is safe. That's so only between saves.
+
+1. Run `tmp/main --page 1 --bookmark other`, and type `wwdwddssswwddddddssddd_qy`. That earns page
+   1's star.
+2. Run `tmp/main --page 1 --bookmark mine`, and send it `d` and `a` by turns, 30 keys a second, which
+   is the rate of a held key.
+3. Meanwhile, run `mv other mine`, as a program that syncs files might.
+4. In the game, type `qy`. Then run `tmp/main --bookmark mine`, and type `c`.
+
+**Right:** `mine` keeps what was moved in, the game shows `Not saved`, and page 1 has `22 *`. NOTES.md
+says "A save never replaces a file that the game hasn't read or written".
+
+**Seen:** in 12 of 220 tries on an ordinary disk, the file that was moved in was lost, and it was the
+only copy. The game says "Your place is kept.", ends with nothing on standard error, and page 1 is
+"not finished". At five keys a second, none of 40 tries lost it.
+
+To see it without the luck, make the disk slow. With `mine` already made, start step 2 under
+`strace -f -o /dev/null -e inject=fsync:delay_enter=1000000`, type one `d`, and run the `mv` within
+a second.
+
+### Small bug: with 16 colors, the top of page 7's tower can't be seen
+Run `TERM=xterm tmp/main --page 7`, with no `COLORTERM` and a new bookmark. `TERM=linux` and
+`TERM=screen` do the same.
+
+**Right:** the yellow tower is three cells tall, as it is with 256 colors or none. SPEC.md has the two
+sides always agree, and README.md's only warning about 16 colors is that red and orange look alike.
+
+**Seen:** its top cell, between the two holes in the second row, is bright yellow on bright yellow
+paper. So the tower looks two cells tall, and the path that it blocks looks open, but for a missing
+dot.
+
+### For the owner to decide
+- **On a very slow disk, SIGTERM or SIGHUP loses moves**, though NOTES.md says that SIGTERM and
+  closing the terminal lose nothing. With each `fsync` delayed by 3 s, type `ddw` on page 1 and send
+  the signal. The game ends with "the grace period after a signal ran out", and the next run has
+  `Moves 1`. With 1.5 s, nothing was lost. `qy` and Ctrl-C lost nothing even with 7 s, but took 19 s.
+- **With no home folder, the game ends without saying why nothing was saved.** The page and the
+  question do warn that it isn't. NOTES.md can be read as promising the reason too.
+
+### What else was tried, with no bug found
+All of this was with the built program, on a terminal.
+- Playing from the screen alone, without color, by doing just what each hint says. From 64 random
+  positions, some after a `b`, all 568 hints could be followed, and led to the goal.
+- Anything that's drawn in its own background's color, along the way through all eight pages. With
+  256 colors there's none. With 16, castle walls, most wings and strips, and the back's paper also
+  lose their patterns, but keep their colors.
+- Some 30 odd paths for the bookmark and the home folder, such as `..` after a link, a name of 255
+  bytes, and one that isn't UTF-8. Folders that are made, renamed, copied or linked during play, a
+  hard link, and a change of mode.
+- A failing write, `fsync` or rename on a real disk. The game warned just when the moves weren't kept.
+- 100 kills in the middle of play, and 60 second games against one that's busy saving.
+- Ctrl-Z under a shell, and then `bg`, `fg`, `kill` or `exit`. SIGTERM while the terminal takes no
+  output, which lost nothing but took 11 s.
+- Arrows and Enter as other terminals send them, half-sent escapes, a held `h`, and 6,000 random keys
+  among resizes, after which the screen always matched a full repaint.
