@@ -1,4 +1,5 @@
 // These tests run whole games on a simulated machine, whose disk lasts from one to the next.
+import file_changes
 import unix { SignalKind }
 import extra/tui
 import server/scenarios { HostProcess, becomes_true, read_file_bytes, start_command, write_file }
@@ -259,5 +260,77 @@ test "a bookmark from before there was a b can be played on" with scenarios {
     expect screen(game).contains("Space: glue the flap")
     press(game, "b", "Moves 33")
     quit(game)
+  })
+}
+
+// Returns a bookmark that has the first page's star, which is also left in the file `other`.
+fn make_other() -> List<u8> {
+  game = started("--page 1 --bookmark other", "Moves 0")
+  press(game, "wwdwddssswwddddddssddd ", "Page 2 of 8")
+  quit(game)
+  read_file_bytes("other") else panic("nothing was saved")
+}
+
+// As cp does, this writes into the file that's there.
+fn copy_in(contents: [u8]) {
+  scenarios.main_host().run_function(() => {
+    file_changes.create("mine", durable: false).add(contents) catch e { panic("{e}") }
+  })
+}
+
+test "a bookmark that's copied in during play is left alone, with warnings" with scenarios {
+  on_machine(() => {
+    other = make_other()
+    first = started("--page 1 --bookmark mine", "Moves 0")
+    copy_in(other)
+    press(first, "d", "Not saved")
+    press(first, "q", "Nothing is saved.")
+    expect screen(first).contains("Start with --page 1 to get back here.")
+    quit(first)
+    expect first.stderr().starts_with("popup: not saved: ") and read_file_bytes("mine") == other
+
+    second = started("--bookmark mine", "open the book")
+    press(second, "c", "22 *")
+    quit(second)
+  })
+}
+
+test "Ctrl-C on the cover leaves alone a bookmark that was copied in" with scenarios {
+  on_machine(() => {
+    other = make_other()
+    game = started("--bookmark mine", "open the book")
+    copy_in(other)
+    game.type_text("\x03")
+    expect game.wait_for_exit(1s) == 130 and read_file_bytes("mine") == other
+  })
+}
+
+test "a text or an emptied file is left alone, and saving goes on once it's gone" with scenarios {
+  on_machine(() => {
+    game = started("--page 1 --bookmark mine", "Moves 0")
+    copy_in("my notes\n")
+    press(game, "d", "Not saved")
+    expect scenarios.read_file("mine") == "my notes\n"
+    copy_in("")
+    press(game, "a", "Moves 2")
+    scenarios.wait(2s)
+    expect screen(game).contains("Not saved") and scenarios.read_file("mine") == ""
+    scenarios.remove_file("mine")
+    expect becomes_true(1s, () => not screen(game).contains("Not saved"))
+    quit(game)
+    quit(started("--page 1 --bookmark mine", "Moves 2"))
+  })
+}
+
+test "saving goes on after what was last saved is copied back" with scenarios {
+  on_machine(() => {
+    game = started("--page 1 --bookmark mine", "Moves 0")
+    press(game, "d", "Moves 1")
+    scenarios.wait(1s)
+    copy_in(read_file_bytes("mine") else panic("nothing was saved"))
+    press(game, "aq", "Your place is kept.")
+    quit(game)
+    expect game.stderr() == ""
+    quit(started("--page 1 --bookmark mine", "Moves 2"))
   })
 }
