@@ -108,3 +108,53 @@ test "a link is saved through, even if what it leads to is missing at first" {
   file.save(open_at(3))
   expect saved_in("mark") == open_at(3)
 }
+
+// What someone else may put in the file. `earlier` goes back by that many of the game's saves.
+type Contents = empty | text | other_book | same_size | earlier(u8)
+
+type Step =
+  | save(PageNumber)
+  | save_on_failing_disk(PageNumber)
+  | copy_in(Contents)
+  | move_in(Contents)
+  | remove
+
+fn Contents.bytes(self, saved: [List<u8>]) -> List<u8> {
+  match self {
+    :empty => []
+    :text => copy "my notes".bytes
+    :other_book => encoding.old_file()
+    :same_size => saved[saved.size - 1].reversed()
+    :earlier(saves) => saved[saved.size - 1 - saves % 3 % saved.size]
+  }
+}
+
+test "a save works just if the file is missing, or as last read or saved" (steps: List<Step>) {
+  run_as_written()
+  var saved: List<List<u8>> = [encode(Bookmark.new())]
+  if each(true, false) { io.save("mark", saved[0]) }
+  var (file, _) = open("mark")
+  for step in steps {
+    before = Fs.files.get("mark").map(contents => copy contents)
+    match step {
+      :copy_in(contents) => file_changes.create("mark").add(contents.bytes(saved))
+      :move_in(contents) => io.save("mark", contents.bytes(saved))
+      :remove => io.remove("mark")
+      :save(number) if before is none or before == saved.last() => {
+        file.save(open_at(number))
+        saved.push(encode(open_at(number)))
+        expect io.read("mark") == saved.last()
+      }
+      :save(number) => {
+        expect file.save(open_at(number)) fails io.Error { reason: :exists, .. }
+        expect Fs.files.get("mark") == before
+      }
+      :save_on_failing_disk(number) => {
+        Fs.failing_syncs = 1
+        file.save(open_at(number)) catch _ {}
+        Fs.failing_syncs = 0
+        expect Fs.files.get("mark") == before
+      }
+    }
+  }
+}
