@@ -30,6 +30,7 @@
 12. `b` moves nothing but the worm, and is no way to earn a star.
 13. One undo takes all of a `b` back, the 25 moves too, in this run or a later one.
 14. A bookmark that was saved before there was a `b` opens with everything that it had.
+15. The game never saves over anything that it didn't read or write itself.
 
 ## Other rules
 - The back of a page isn't mirrored. It's drawn as if seen through the paper, so that left means
@@ -79,8 +80,10 @@
 - With no home folder, or after a save fails, the page shows `Not saved` until a save works. A failed
   save is tried again twice a second. If the last try fails too, the game says why as it ends, with
   its usual status.
-- A save never replaces a file that the game hasn't read or written, such as a bookmark on a disk
-  that's plugged in later. That counts as a failed save.
+- A save fails, and leaves the file alone, unless that's missing or holds just what the game last
+  read or saved. It makes no difference how anything else got there: by `cp`, by `mv`, or on a disk
+  that's plugged in later. An emptied file is left alone too, and so is an earlier save of the same
+  game.
 - With 20,000 moves to undo, keys still answer at once, and the game starts within a second.
 - On a page, its help or the contents, `q` asks before it quits. It says "Your place is kept." once
   everything is on the disk. After a failed save it says that nothing is saved, and which `--page`

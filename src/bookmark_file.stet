@@ -19,10 +19,13 @@ pub type BookmarkFile {
   path: Path,
   // The file that was last read or saved, which is kept open for its lock.
   held: io.File? = none,
-  // What this game last found in the file, or tried to put there.
+  // What this game last read from the file, or saved there.
   known: List<u8>? = none,
-  // After a failed save, the file may read well and still not be on the disk.
-  is_durable: Bool = true,
+  // What a save that failed was putting there, which may have arrived all the same.
+  tried: List<u8>? = none,
+  // The file as it was when it was known to be on the disk. After a failed save, or a copy, it may
+  // read well and still not be.
+  durable: io.Stat? = none,
 }
 
 fn lock(path: Path, handle: OpenFile) {
@@ -73,7 +76,8 @@ fn open_once(path: Path) -> (BookmarkFile, Bookmark) {
   encoding.check_heading(file.read_exact(0, min(file.size(), encoding.heading.size)) else [])
   contents = file.read_all()
   bookmark = encoding.decode(contents)
-  (BookmarkFile { path, held: file, known: contents }, bookmark)
+  durable = file.stat()
+  (BookmarkFile { path, held: file, known: contents, durable }, bookmark)
 }
 
 // A new book is saved at once, so that there's a file to lock. It can be played even if that fails,
@@ -87,18 +91,26 @@ fn create(path: Path) -> (BookmarkFile, Bookmark) {
   (file, Bookmark.new())
 }
 
-// Returns what the file holds now, or none if it's missing. Fails with :exists if the name has gone
-// to some other file, since saving over that would lose it.
-fn BookmarkFile.reclaim(edit self) -> List<u8>? {
-  if io.stat(@path) is none { return none }
-  if @held is some(file) and is_at(@path, file) { return file.read_all() }
+fn has_contents(file: io.File, contents: List<u8>?) -> Bool {
+  contents is some(expected) and file.size() == expected.size and file.read_all() == expected
+}
 
-  // It may be a copy, or be left from a save that failed halfway.
-  file = hold(@path)
-  known = @known else fail io.error(@path, :exists)
-  if file.size() != known.size or file.read_all() != known { fail io.error(@path, :exists) }
-  (@held, @is_durable) = (file, false)
-  @known
+// Makes sure that the file has this game's own bytes, and holds it. Returns none if it's missing.
+// Fails with :exists if it has anything else, since saving over that would lose it.
+fn BookmarkFile.reclaim(edit self) -> io.Stat? {
+  found = try io.stat(@path)
+
+  // Even the file that's held has to be read, since a lock doesn't stop others from writing to it.
+  is_held = @held is some(held) and is_at(@path, held)
+  file = if is_held { file_details.open_regular_file(@path) } else { hold(@path) }
+  if has_contents(file, @tried) {
+    @known = @tried.take()
+  } else if not has_contents(file, @known) {
+    fail io.error(@path, :exists)
+  }
+
+  if not is_held { @held = file }
+  found
 }
 
 // Once this returns, the bookmark is on the disk. If it fails or is cut off, the file is still
@@ -106,7 +118,7 @@ fn BookmarkFile.reclaim(edit self) -> List<u8>? {
 pub fn BookmarkFile.save(edit self, bookmark: Bookmark) {
   contents = encoding.encode(bookmark)
   found = @reclaim()
-  if found == contents and @is_durable { return }
+  if found is not none and found == @durable and @known == contents { return }
 
   path = copy @path
   options = SaveOptions { overwrite: if found is none { :nothing } else { :writable } }
@@ -114,13 +126,14 @@ pub fn BookmarkFile.save(edit self, bookmark: Bookmark) {
     file_changes.with_uncommitted_file_in(folder, name, options, draft => {
       lock(path, draft.file)
       draft.file.write_at(0, contents) catch reason { fail io.error(path, reason) }
-      (@known, @is_durable) = (contents, false)
+      @tried = contents
       draft.commit()
+      @known = @tried.take()
 
       // The draft's lock ends with this closure, so another takes over from it.
       file = io.open(path)
       lock(path, file.handle)
-      (@held, @is_durable) = (file, true)
+      (@durable, @held) = (file.stat(), file)
     })
   })
 }
