@@ -1,5 +1,6 @@
 // These tests run whole games on a simulated machine, whose disk lasts from one to the next.
 import file_changes
+import io
 import unix { SignalKind }
 import extra/tui
 import server/scenarios { HostProcess, becomes_true, read_file_bytes, start_command, write_file }
@@ -271,10 +272,17 @@ fn make_other() -> List<u8> {
   read_file_bytes("other") else panic("nothing was saved")
 }
 
-// As cp does, this writes into the file that's there.
-fn copy_in(contents: [u8]) {
+// A copy writes into the file that's there, and a move puts another in its place.
+type Arrival = copied | moved
+
+// Puts the contents in the file `mine`. Like cp and mv, this doesn't wait for the disk.
+fn bring_in(contents: [u8], arrival: Arrival = :copied) {
+  path: Path = if arrival is :copied { "mine" } else { "moving" }
   scenarios.main_host().run_function(() => {
-    file_changes.create("mine", durable: false).add(contents) catch e { panic("{e}") }
+    file_changes.create(path, durable: false).add(contents) catch e { panic("{e}") }
+    if arrival is :moved {
+      io.rename(path, "mine", durable: false) catch e { panic("{e}") }
+    }
   })
 }
 
@@ -282,7 +290,7 @@ test "a bookmark that's copied in during play is left alone, with warnings" with
   on_machine(() => {
     other = make_other()
     first = started("--page 1 --bookmark mine", "Moves 0")
-    copy_in(other)
+    bring_in(other)
     press(first, "d", "Not saved")
     press(first, "q", "Nothing is saved.")
     expect screen(first).contains("Start with --page 1 to get back here.")
@@ -299,7 +307,7 @@ test "Ctrl-C on the cover leaves alone a bookmark that was copied in" with scena
   on_machine(() => {
     other = make_other()
     game = started("--bookmark mine", "open the book")
-    copy_in(other)
+    bring_in(other)
     game.type_text("\x03")
     expect game.wait_for_exit(1s) == 130 and read_file_bytes("mine") == other
   })
@@ -308,10 +316,10 @@ test "Ctrl-C on the cover leaves alone a bookmark that was copied in" with scena
 test "a text or an emptied file is left alone, and saving goes on once it's gone" with scenarios {
   on_machine(() => {
     game = started("--page 1 --bookmark mine", "Moves 0")
-    copy_in("my notes\n")
+    bring_in("my notes\n")
     press(game, "d", "Not saved")
     expect scenarios.read_file("mine") == "my notes\n"
-    copy_in("")
+    bring_in("")
     press(game, "a", "Moves 2")
     scenarios.wait(2s)
     expect screen(game).contains("Not saved") and scenarios.read_file("mine") == ""
@@ -327,10 +335,25 @@ test "saving goes on after what was last saved is copied back" with scenarios {
     game = started("--page 1 --bookmark mine", "Moves 0")
     press(game, "d", "Moves 1")
     scenarios.wait(1s)
-    copy_in(read_file_bytes("mine") else panic("nothing was saved"))
+    bring_in(read_file_bytes("mine") else panic("nothing was saved"))
     press(game, "aq", "Your place is kept.")
     quit(game)
     expect game.stderr() == ""
     quit(started("--page 1 --bookmark mine", "Moves 2"))
+  })
+}
+
+test "a bookmark that arrives while a save waits for the disk is left alone" with scenarios {
+  arrival = each(Arrival.all)
+  on_machine(() => {
+    other = make_other()
+    game = started("--page 1 --bookmark mine", "Moves 0")
+    scenarios.set_disk_fault(:slow(1s))
+    game.type_text("d")
+    scenarios.wait(300ms)
+    bring_in(other, arrival)
+    expect becomes_true(3s, () => screen(game).contains("Not saved"))
+    quit(game)
+    expect read_file_bytes("mine") == other
   })
 }
