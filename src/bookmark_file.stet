@@ -116,6 +116,14 @@ fn BookmarkFile.reclaim(edit self) -> io.Stat? {
 // Once this returns, the bookmark is on the disk. If it fails or is cut off, the file is still
 // whole.
 pub fn BookmarkFile.save(edit self, bookmark: Bookmark) {
+  // The file is only replaced once its successor is on the disk, and if it has been checked since
+  // the last flush, which can take long.
+  claim before Disk.publish(_, _, _) {
+    Disk.sync_yielding returned :done
+      and Disk.sync never called
+      and after Disk.sync_yielding(_, _) returned _ { BookmarkFile.reclaim returned _ }
+  }
+
   contents = encoding.encode(bookmark)
   found = @reclaim()
   if found is not none and found == @durable and @known == contents { return }

@@ -1,6 +1,7 @@
 // These tests run whole games on a simulated machine, whose disk lasts from one to the next.
 import file_changes
 import io
+import sim
 import unix { SignalKind }
 import extra/tui
 import server/scenarios { HostProcess, becomes_true, read_file_bytes, start_command, write_file }
@@ -355,5 +356,46 @@ test "a bookmark that arrives while a save waits for the disk is left alone" wit
     expect becomes_true(3s, () => screen(game).contains("Not saved"))
     quit(game)
     expect read_file_bytes("mine") == other
+  })
+}
+
+test "a file can only be saved over in an instant that has no wait for the disk" with scenarios {
+  set_time_limit(120s)
+  (arrival, is_missing, operation) = (each(Arrival.all), each(false, true), each(1..=70))
+  on_machine(() => {
+    game = started("--page 1 --bookmark mine", "Moves 0")
+    if is_missing { scenarios.remove_file("mine") }
+    scenarios.set_disk_fault(:slow(1s), optional: true)  // An early file stops the save at once.
+    (_, has_outlasted_instant) = sim.pause_at_file_operation(
+      operation,
+      1ms,
+      () => {
+        game.type_text("d")
+        scenarios.wait(3s)
+      },
+      _ => {
+        bring_in("my notes", arrival)
+        scenarios.wait(10ms)
+        scenarios.read_file("mine") == "my notes"
+      },
+    )
+
+    if operation == 70 { expect has_outlasted_instant is none }  // So no operation was left out.
+    quit(game)
+    if has_outlasted_instant == true {
+      expect scenarios.read_file("mine") == "my notes"
+      expect game.stderr().starts_with("popup: not saved: ")
+    }
+  })
+}
+
+test "no key waits for the disk" with scenarios {
+  on_machine(() => {
+    game = started("--page 1", "Moves 0")
+    scenarios.set_disk_fault(:slow(3s))
+    for moves in 1..=16 {
+      press(game, if moves % 2 == 1 { "d" } else { "a" }, "Moves {moves} ")
+      scenarios.wait(500ms)
+    }
   })
 }
