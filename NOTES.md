@@ -30,7 +30,9 @@
 12. `b` moves nothing but the worm, and is no way to earn a star.
 13. One undo takes all of a `b` back, the 25 moves too, in this run or a later one.
 14. A bookmark that was saved before there was a `b` opens with everything that it had.
-15. The game never saves over anything that it didn't read or write itself.
+15. The game never saves over anything that it didn't read or write itself, apart from a change in
+    the instant between a save's last look at the file and the rename that replaces it. That instant
+    has no flush in it, so it doesn't grow with a slow disk.
 
 ## Other rules
 - The back of a page isn't mirrored. It's drawn as if seen through the paper, so that left means
@@ -83,7 +85,7 @@
 - A save fails, and leaves the file alone, unless that's missing or holds just what the game last
   read or saved. It makes no difference how anything else got there: by `cp`, by `mv`, or on a disk
   that's plugged in later. An emptied file is left alone too, and so is an earlier save of the same
-  game.
+  game. The same goes for a file that arrives while a save waits for the disk.
 - With 20,000 moves to undo, keys still answer at once, and the game starts within a second.
 - On a page, its help or the contents, `q` asks before it quits. It says "Your place is kept." once
   everything is on the disk. After a failed save it says that nothing is saved, and which `--page`

@@ -35,6 +35,16 @@ fn lock(path: Path, handle: OpenFile) {
   }
 }
 
+// Unlike OpenFile.sync, this lets the keys be read while it waits.
+fn flush(path: Path, handle: OpenFile) {
+  match Disk.sync_yielding(handle, true) {
+    :done => {}
+    :failed(reason) => fail io.error(path, reason)
+    :canceled => fail io.error(path, :canceled)
+    :timed_out | :malformed => fail io.error(path, :other)
+  }
+}
+
 // Whether `path` still leads to this open file.
 fn is_at(path: Path, file: io.File) -> Bool {
   found = io.stat(path) else return false
@@ -129,19 +139,30 @@ pub fn BookmarkFile.save(edit self, bookmark: Bookmark) {
   if found is not none and found == @durable and @known == contents { return }
 
   path = copy @path
+  target = file_details.resolve_link(path)
   options = SaveOptions { overwrite: if found is none { :nothing } else { :writable } }
-  file_details.with_parent(file_details.resolve_link(path), (folder, name) => {
+  file_details.with_parent(target, (folder, name) => {
     file_changes.with_uncommitted_file_in(folder, name, options, draft => {
       lock(path, draft.file)
       draft.file.write_at(0, contents) catch reason { fail io.error(path, reason) }
-      @tried = contents
-      draft.commit()
+      flush(path, draft.file)
+
+      // Another file may have arrived during that flush, or even while this one is being read.
+      checked = @reclaim()
+      if folder.stat(name) is some(now) and now != checked { fail io.error(path, :exists) }
+      (@tried, @durable) = (contents, none)
+      draft.commit_unsynced()
       @known = @tried.take()
 
       // The draft's lock ends with this closure, so another takes over from it.
       file = io.open(path)
       lock(path, file.handle)
-      (@durable, @held) = (file.stat(), file)
+      @held = file
     })
   })
+
+  io.sync_parent(target)
+
+  // The place isn't kept if the file was replaced or removed during that flush.
+  @durable = @reclaim() else fail io.error(path, :missing)
 }
