@@ -1,3 +1,4 @@
+import colors { ColorSupport }
 import extra/tui { Frame }
 import ./book
 import ./game
@@ -80,4 +81,28 @@ test "an arrow points its own way, and a tab shows the ways that it slides" {
     and (arrow.top + arrow.bottom).contains(glyph)
   expect glyphs_at(played(1, ""), :front, 3, 2) == "┌▲┐/└▼┘"
   expect glyphs_at(played(4, ""), :front, 10, 7) == "┌─┐/◄─►"
+}
+
+// One character on the screen. Its colors are the codes that a terminal is sent for them.
+data Look { glyph: Char, ink: Text, paper: Text }
+
+// Returns how a sheet looks on a terminal with these colors, row by row.
+fn looks(sheet: Sheet, palette: ColorSupport) -> List<Look> {
+  var frame = Frame.new((side_columns, side_rows))
+  sheet.put_on(edit frame, 0, 0)
+  frame.runs().flat_map(runs => runs.flat_map(run => {
+    (ink, paper) = (code_of(run.style.color, palette), code_of(run.style.background, palette))
+    run.text.char_list().map(glyph => Look { glyph, ink, paper })
+  }))
+}
+
+fn code_of(color: tui.Color, palette: ColorSupport) -> Text {
+  tui.format_runs([tui.Run { text: "x", style: tui.Style { color } }], palette)
+}
+
+test "with 16 colors, the top of a yellow tower and its slot show on paper" {
+  (page_number, x, y, glyph) = each((7, 8, 1, '▀'), (3, 8, 4, '╎'), (3, 8, 5, '╎'))
+  side = looks(draw_side(game.showing(played(page_number, "")), :front), :ansi16)
+  look = side[(y * cell_rows + 1) * side_columns + x * cell_columns + 1]
+  expect look.glyph == glyph and look.ink != look.paper
 }
