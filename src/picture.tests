@@ -2,6 +2,7 @@ import colors { ColorSupport }
 import extra/tui { Frame }
 import ./book
 import ./game
+import ./page { Offset, Page }
 import ./playing { played, reachable }
 
 // Returns the two rows of one cell, with a slash between them.
@@ -51,15 +52,23 @@ fn find_letter(board: Board, side: Side, letter: Str) -> (Int, Int)? {
   none
 }
 
+// Returns a position for each way that the pieces can lie on this page.
+fn every_placing(page: Page) -> List<Board> {
+  var boards = List<Board>(), seen = Set<List<Offset>>()
+  for board in reachable(page) {
+    if seen.has(board.pose.offsets) { continue }
+    seen.add(board.pose.offsets)
+    boards.push(board)
+  }
+
+  boards
+}
+
 test "scenery and its strip are always drawn the same distance apart" {
   set_time_limit(120s)
   page = book.pages[each(0..book.pages.size)]
-  var seen = Set<List<Int>>(), distances = Map<Text, (Int, Int)>()
-  for board in reachable(page) {
-    offsets = board.pose.offsets.map(offset => Int(offset))
-    if seen.has(offsets) { continue }
-    seen.add(offsets)
-
+  var distances = Map<Text, (Int, Int)>()
+  for board in every_placing(page) {
     for piece in page.pieces {
       // The worm may hide a letter, and a tab has none.
       letter = piece.color.name[..1].upper_ascii()
@@ -105,4 +114,32 @@ test "with 16 colors, the top of a yellow tower and its slot show on paper" {
   side = looks(draw_side(game.showing(played(page_number, "")), :front), :ansi16)
   look = side[(y * cell_rows + 1) * side_columns + x * cell_columns + 1]
   expect look.glyph == glyph and look.ink != look.paper
+}
+
+// Whether this has any color other than the one that fills most of `ground`.
+fn Look.shows_against(self, ground: Look) -> Bool {
+  is_hole = ground.glyph is '▟' | '█' | '▙' | '▜' | '▛'
+  under = if is_hole { ground.ink } else { ground.paper }
+  (@glyph != ' ' and @ink != under) or (@glyph != '█' and @paper != under)
+}
+
+test "with few colors, every bit of a piece or a slot shows against the ground" {
+  set_time_limit(120s)
+  boards = every_placing(book.pages[each(0..book.pages.size)])
+  palettes: [ColorSupport] = [:ansi16, :ansi256]
+  for side in Side.all {
+    var bare = Painter { side, sheet: Sheet.new(side_columns, side_rows) }
+    bare.draw_terrain(boards[0])
+    ground_in_full = looks(bare.sheet, :true_color)
+    for board in boards {
+      sheet = draw_side(game.showing(board), side)
+      in_full = looks(sheet, :true_color)
+      for palette in palettes {
+        ground = looks(bare.sheet, palette)
+        for at, look in looks(sheet, palette) {
+          expect in_full[at] == ground_in_full[at] or look.shows_against(ground[at])
+        }
+      }
+    }
+  }
 }
