@@ -33,6 +33,7 @@
 15. The game never saves over anything that it didn't read or write itself, apart from a change in
     the instant between a save's last look at the file and the rename that replaces it. That instant
     has no flush in it, so it doesn't grow with a slow disk.
+16. With 16 colors, no part of a piece is invisible.
 
 ## Other rules
 - The back of a page isn't mirrored. It's drawn as if seen through the paper, so that left means
@@ -71,6 +72,8 @@
   without `b`. It stays up while the worm only walks, until the worm bumps into something or reaches
   the goal. Stars mark where to do it, unless the worm is there already, and then the hint says so.
 - The game can be played without color. Bare paper has a dot, even under a slot, and a gap has none.
+- With 16 colors, every slot mark shows against what's under it too. A piece may lose its pattern,
+  where its color shows it.
 - In a window that's too small, a notice takes the book's place. The keys still work.
 - The bookmark keeps the current page, and each page's position, count, best, all that can be undone
   and the way that the worm faces. It doesn't keep a hint or any other words.

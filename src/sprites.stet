@@ -12,10 +12,11 @@ const worm_green = rgb(0x2fbf3a)
 
 pub data Tones { pale: Rgb, full: Rgb, dark: Rgb }
 
+// With 16 colors, a full yellow that's any brighter becomes the same color as the front's paper.
 pub table tones(color: Color) -> Tones {
   :red    => Tones { pale: rgb(0xf2a09a), full: rgb(0xd63c34), dark: rgb(0x7a1712) }
   :blue   => Tones { pale: rgb(0x9db8ff), full: rgb(0x2f55d4), dark: rgb(0x14246b) }
-  :yellow => Tones { pale: rgb(0xfbe98a), full: rgb(0xd9a800), dark: rgb(0x6b5200) }
+  :yellow => Tones { pale: rgb(0xfbe98a), full: rgb(0xcfa800), dark: rgb(0x6b5200) }
   :purple => Tones { pale: rgb(0xd5aef0), full: rgb(0x8e44c4), dark: rgb(0x47196b) }
   :orange => Tones { pale: rgb(0xffc08a), full: rgb(0xe8701a), dark: rgb(0x7a3505) }
 }
