@@ -399,3 +399,16 @@ test "no key waits for the disk" with scenarios {
     }
   })
 }
+
+test "SIGTERM waits for a slow disk, and loses nothing" with scenarios {
+  on_machine(() => {
+    first = started("--page 1", "Moves 0")
+    scenarios.set_disk_fault(:slow(3s))
+    press(first, "d", "Moves 1")
+    press(first, "dw", "Moves 3")
+    first.signal(:term)
+    expect first.wait_for_exit(30s) == 143 and first.stderr() == ""
+    scenarios.set_disk_fault(:ok)
+    quit(started("--page 1", "Moves 3"))
+  })
+}
