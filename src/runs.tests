@@ -412,3 +412,57 @@ test "SIGTERM waits for a slow disk, and loses nothing" with scenarios {
     quit(started("--page 1", "Moves 3"))
   })
 }
+
+// Ends the game by a signal, or else by these keys.
+type Farewell = signal(SignalKind) | keys(Text)
+
+const farewells: List<(Farewell, Int)> = [
+  (:keys("qy"), 0),
+  (:keys("\x03"), 130),
+  (:signal(:hup), 129),
+  (:signal(:int), 130),
+  (:signal(:quit), 131),
+  (:signal(:term), 143),
+]
+
+fn send(game: HostProcess, farewell: Farewell) {
+  match farewell {
+    :signal(kind) => game.signal(kind)
+    :keys(keys) => game.type_text(keys)
+  }
+}
+
+test "however the game ends, it waits just as long as its saves take" with scenarios {
+  set_time_limit(120s)
+  (farewell, status) = farewells[each(0..farewells.size)]
+  (flush, flushes_done) = (each(1ms, 2s, 7s), each(0..=4))
+  on_machine(() => {
+    first = started("--page 1", "Moves 0")
+    scenarios.set_disk_fault(:slow(flush))
+    press(first, "d", "Moves 1")
+    press(first, "dw", "Moves 3")
+    scenarios.wait(flush * flushes_done)
+    send(first, farewell)
+
+    // There are two saves at the most, and each has two flushes.
+    expect first.wait_for_exit(flush * (4 - flushes_done) + 500ms) == status
+    expect first.stderr() == ""
+    scenarios.power_loss()
+    scenarios.set_disk_fault(:ok)
+    quit(started("--page 1", "Moves 3"))
+  })
+}
+
+test "a signal ends the game after 30 seconds at the most, with the file whole" with scenarios {
+  (flush, moves_kept) = each((9s, 3), (12s, 1), (20s, 1), (1h, 0))
+  on_machine(() => {
+    first = started("--page 1", "Moves 0")
+    scenarios.set_disk_fault(:slow(flush))
+    press(first, "d", "Moves 1")
+    press(first, "dw", "Moves 3")
+    first.signal(:term)
+    expect first.wait_for_exit(29s) is none and first.wait_for_exit(2s) is not none
+    scenarios.set_disk_fault(:ok)
+    quit(started("--page 1", "Moves {moves_kept}"))
+  })
+}
