@@ -77,8 +77,10 @@
 - In a window that's too small, a notice takes the book's place. The keys still work.
 - The bookmark keeps the current page, and each page's position, count, best, all that can be undone
   and the way that the worm faces. It doesn't keep a hint or any other words.
-- Quitting, Ctrl-C, SIGTERM and closing the terminal lose nothing. A kill or a power cut loses at
-  most the last second of play, and never spoils the file.
+- Quitting and Ctrl-C wait for the save, and lose nothing. After a signal such as SIGTERM, or a
+  closed terminal, the game waits up to 30 seconds for its save, and ends as soon as that's done.
+  Past that limit the last moves may be lost, but the file is still whole.
+- A kill or a power cut loses at most the last second of play, and never spoils the file.
 - A missing bookmark is a new book, and is made as the game starts. One that can't be read, is
   empty, cut short or damaged, isn't a bookmark, breaks a rule or is in use by another game is named
   on standard error with the reason, and left untouched. The game then ends with status 1.

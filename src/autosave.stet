@@ -46,10 +46,11 @@ pub fn Outbox.status(self) -> Saving {
   if @last_save is :done and @is_new { :under_way } else { @last_save }
 }
 
-// Saves the latest bookmark, even after a signal.
+// Saves the latest bookmark, even after a signal. Only main's `time_to_stop` limits how long that
+// takes, whereas `as_cleanup` would give up after 5 s.
 pub fn save_latest(edit file: BookmarkFile) {
   bookmark = Saves.start()
-  as_cleanup(() => file.save(bookmark)) catch e {
+  tasks.uncanceled(forever, () => file.save(bookmark)) catch e {
     Saves.finish(false)
     fail e
   }

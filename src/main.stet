@@ -24,8 +24,8 @@ data Options {
 
 Options is cli.Cli { bookmark as "--bookmark FILE" }
 
-// How long the program has to finish after a signal such as SIGTERM.
-const time_to_stop = 5s
+// How long the program has to save and finish after a signal such as SIGTERM.
+const time_to_stop = 30s
 
 // How long the question waits for a save, so that it can usually say at once how that went.
 const time_to_settle = 100ms

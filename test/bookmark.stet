@@ -59,7 +59,7 @@ fn main() {
   game.hang_up()
   game = resumed(19_980)
   game.press("u", "Moves 19979 ")
-  _ = exec.stop(game.child, :term, 10s)
+  timed("ending at SIGTERM", 1s, () => { _ = exec.stop(game.child, :term, 10s) })
   game = resumed(19_979)
   game.press("u", "Moves 19978 ")
   _ = tasks.sleep(1s)
