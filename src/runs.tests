@@ -466,3 +466,17 @@ test "a signal ends the game after 30 seconds at the most, with the file whole" 
     quit(started("--page 1", "Moves {moves_kept}"))
   })
 }
+
+const no_home_line =
+  "popup: not saved: there's no home folder, so name a file with --bookmark FILE\n"
+
+test "with no home folder, the game says why nothing was saved" with scenarios {
+  (arguments, expected) = each(("--page 1", no_home_line), ("--page 1 --bookmark mine", ""))
+  run_as_written()
+  scenarios.run(main.main, autostart: false, () => {
+    game = started(arguments, "Moves 0")
+    press(game, "d", "Moves 1")
+    quit(game)
+    expect game.stderr() == expected
+  })
+}
