@@ -480,3 +480,30 @@ test "with no home folder, the game says why nothing was saved" with scenarios {
     expect game.stderr() == expected
   })
 }
+
+type Trouble = no_home | no_folder | full_disk | other_file
+
+test "a game that ends unsaved says why, once, with its usual status" with scenarios {
+  (farewell, status) = farewells[each(0..farewells.size)]
+  trouble = each(Trouble.all)
+  (option, reason) = match trouble {
+    :no_home => ("", "no home folder")
+    :no_folder => (" --bookmark folder/mine", "no such file or folder")
+    :full_disk => (" --bookmark mine", "full")
+    :other_file => (" --bookmark mine", "exists")
+  }
+
+  run_as_written()
+  scenarios.run(main.main, autostart: false, () => {
+    game = started("--page 1{option}", "Moves 0")
+    if trouble is :full_disk { scenarios.set_disk_fault(:full) }
+    if trouble is :other_file { bring_in("my notes") }
+    press(game, "d", "Not saved")
+    scenarios.wait(2s)
+    send(game, farewell)
+    expect game.wait_for_exit(1s) == status
+    lines = game.stderr().lines().map(line => Text(line))
+    expect lines.size == 1
+    expect lines[0].starts_with("popup: not saved: ") and lines[0].contains(reason)
+  })
+}
