@@ -86,7 +86,8 @@
   on standard error with the reason, and left untouched. The game then ends with status 1.
 - With no home folder, or after a save fails, the page shows `Not saved` until a save works. A failed
   save is tried again twice a second. If the last try fails too, the game says why as it ends, with
-  its usual status.
+  its usual status. With no home folder, that line is "popup: not saved: there's no home folder, so
+  name a file with --bookmark FILE".
 - A save fails, and leaves the file alone, unless that's missing or holds just what the game last
   read or saved. It makes no difference how anything else got there: by `cp`, by `mv`, or on a disk
   that's plugged in later. An emptied file is left alone too, and so is an earlier save of the same

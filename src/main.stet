@@ -53,10 +53,7 @@ fn run_on_screen(game: Game, edit file: BookmarkFile?) -> ui.Ending {
         () => with ScreenIo = screen.io() { run_view(game) },
       )
 
-      if edit file is some(opened) {
-        autosave.save_latest(edit opened) catch e { Log.line("popup: not saved: {e}") }
-      }
-
+      autosave.save_latest(edit file) catch e { Log.line("popup: not saved: {e}") }
       ended
     }
   })
