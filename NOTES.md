@@ -1,11 +1,7 @@
 # Notes
 
 ## Open questions
-- Is it right that `b` is refused where it would strand the worm? The ticket has it work from
-  anywhere, but that breaks rule 6 on pages 6 and 7, where the pieces can be left so that there's
-  no way on from the start. With `_` for Space, try `wdd_wdddddwwdwwDb` on page 6. Rule 6 was kept.
-  From some of those places on page 6, more `b`s could still lead out. They're refused too, since
-  hints never suggest `b`, and so would have no way to show.
+None.
 
 ## Rules that must always hold
 1. When I move a tab, everything that's linked to it moves exactly one step, each pivot reverses the
