@@ -15,7 +15,9 @@ pub type Saving = done | under_way | failed
 pub data NoHome {}
 
 pub NoHome is Shown {
-  fn text(self) -> LogLine { "there's no home folder, so name a file with --bookmark FILE" }
+  fn text(self) -> LogLine {
+    "there's no home folder, so name a file with --bookmark FILE"
+  }
 }
 
 pub shared port Saves = Outbox { offer, has_new, start, finish, status }
