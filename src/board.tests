@@ -1,13 +1,11 @@
 import ./book
 import ./playing { played }
+import /test/routes { to_tab }
 
 fn front(x: Int, y: Int) -> Spot { Spot { side: :front, x, y } }
 
 // Returns the page in this pose, whether or not play leads there.
 pub fn posed(page: Page, pose: Pose) -> Board { Board { page: Frozen.of(page), pose } }
-
-// On the first page, this walks to the cell above the tab.
-const to_tab = "ddwwwd"
 
 test "the worm walks on paper, but not into a gap, a wall or off the page" {
   var board = played(1, "dddd")

@@ -2,6 +2,7 @@ import ./board { Action, Refusal }
 import ./book
 import ./game { every_tug }
 import ./playing { played }
+import /test/routes { to_tab }
 
 // Returns the marks after this action on this board.
 fn marks_after(take board: Board, action: Action) -> List<Mark> {
@@ -14,7 +15,7 @@ fn mark(side: Side, x: Int, y: Int, kind: MarkKind) -> Mark {
 }
 
 test "a push puts an arrow on the leading end of each piece, on both sides" {
-  expect marks_after(played(1, "ddwwwd"), :walk(:down)) == [
+  expect marks_after(played(1, to_tab), :walk(:down)) == [
     mark(:front, 3, 3, :arrow(:down)),
     mark(:back, 3, 5, :arrow(:down)),
     mark(:front, 5, 4, :arrow(:up)),
@@ -23,7 +24,7 @@ test "a push puts an arrow on the leading end of each piece, on both sides" {
 }
 
 test "a jam crosses the piece that's stuck, and shows how the others were pulled" {
-  marks = marks_after(played(1, "ddwwwdsss"), :walk(:down))
+  marks = marks_after(played(1, "{to_tab}sss"), :walk(:down))
   expect marks.filter(each => each.kind is :cross)
     == [mark(:front, 3, 5, :cross), mark(:back, 3, 7, :cross)]
   expect marks.has(mark(:front, 5, 2, :arrow(:up)))

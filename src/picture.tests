@@ -4,6 +4,7 @@ import ./book
 import ./game
 import ./page { Offset, Page }
 import ./playing { played, reachable }
+import /test/routes { to_tab }
 
 // Returns the two rows of one cell, with a slash between them.
 fn glyphs_at(board: Board, side: Side, x: Size, y: Size) -> Text {
@@ -13,8 +14,8 @@ fn glyphs_at(board: Board, side: Side, x: Size, y: Size) -> Text {
 }
 
 test "a bridge and its strip are drawn one step further on after a push" {
-  before = played(1, "ddwwwd")
-  after = played(1, "ddwwwds")
+  before = played(1, to_tab)
+  after = played(1, "{to_tab}s")
   expect glyphs_at(before, :front, 5, 5) == "┬┬┬/┴┴┴"
     and glyphs_at(after, :front, 5, 4) == "┬┬┬/┴┴┴"
   expect glyphs_at(after, :front, 5, 5).contains("╎")

@@ -7,6 +7,7 @@ import extra/tui
 import server/scenarios { HostProcess, becomes_true, read_file_bytes, start_command, write_file }
 import ./encoding
 import ./main
+import /test/routes { moat_in_22, to_crane }
 
 fn on_machine(scene: fn()) {
   run_as_written()
@@ -85,8 +86,7 @@ test "keys that arrive together with Ctrl-C are kept" with scenarios {
 test "after the ending, the next run starts at the first page" with scenarios {
   on_machine(() => {
     first = started("--page 8", "Moves 0")
-    keys = "wwwwddswdddsss awwwwd dsds wasd dddWas wdsswa dsWWWwaasssa aWWaassssd wddddddsd "
-    press(first, keys, "T H E   E N D")
+    press(first, "{to_crane} ", "T H E   E N D")
     quit(first)
 
     second = started("", "open the book at page 1")
@@ -268,7 +268,7 @@ test "a bookmark from before there was a b can be played on" with scenarios {
 // Returns a bookmark that has the first page's star, which is also left in the file `other`.
 fn make_other() -> List<u8> {
   game = started("--page 1 --bookmark other", "Moves 0")
-  press(game, "wwdwddssswwddddddssddd ", "Page 2 of 8")
+  press(game, "{moat_in_22} ", "Page 2 of 8")
   quit(game)
   read_file_bytes("other") else panic("nothing was saved")
 }

@@ -1,9 +1,10 @@
 import ./book
 import ./page { Page }
 import ./playing { played, reachable }
+import /test/routes { to_tab }
 
 test "the way is as short as it can be" {
-  moves = solve(played(1, "ddwwwdsssdwwddddddss")) else panic("there's no way")
+  moves = solve(played(1, "{to_tab}sssdwwddddddss")) else panic("there's no way")
   expect moves.map(move => move.action) == [:walk(:right), :walk(:right)]
 }
 
@@ -14,7 +15,7 @@ test "there's no way across the moat without its pivot" {
 test "a hint skips the walking" {
   expect hint(played(1, "")) is some(move) and move.deed is :slid(0, [1, -1])
   expect hint(played(2, ""))?.from == Spot { side: :front, x: 1, y: 2 }
-  expect hint(played(1, "ddwwwdsss")) is none
+  expect hint(played(1, "{to_tab}sss")) is none
 }
 
 // Returns the fewest plain actions that reach the goal from each of these positions. Unlike

@@ -4,19 +4,10 @@ import ./bookmark { Bookmark, Progress }
 import ./game { new_at }
 import ./marks { Mark, marks_for }
 import ./page { Side, Spot }
+import /test/routes { moat_in_22, moat_in_24, to_crane, to_tab }
 
 const down = "\x1b[B"
 const shift_up = "\x1b[1;2A"
-
-// On the first page, this walks to the cell above the tab.
-const to_tab = "ddwwwd"
-
-// These reach the first page's goal in the fewest moves, and in two more.
-const moat_in_22 = "wwdwddssswwddddddssddd"
-const moat_in_24 = "da{moat_in_22}"
-
-// On the last page, this reaches the crane.
-const to_crane = "wwwwddswdddsss awwwwd dsds wasd dddWas wdsswa dsWWWwaasssa aWWaassssd wddddddsd"
 
 fn render(edit session: ui.Session, edit game: Game, saving: Saving = :done) -> Frame {
   session.render((edit provider) => with ui.View = edit provider { _ = show(edit game, saving) })

@@ -1,9 +1,10 @@
 // Plays the built program, PROGRAM, from its cover to its ending, on a terminal of its own.
 import ./player { Player }
+import ./routes { moat_in_22, to_crane }
 
-// Each page, and the keys that reach its goal.
+// Each page, and the keys that reach its goal in the fewest moves.
 const walkthrough: List<(Text, Text)> = [
-  ("The Moat", "wwdwddssswwddddddssddd"),
+  ("The Moat", moat_in_22),
   ("The Watchtower", "wwd ssssssdddddwwSSaaawwwwwwaa ssddddddddddd"),
   ("The Two Sentries", "sdd ddwsaa www ddWasa ssdddsdd ssdWWa wddddd"),
   ("The Torn Bridge", "wddddddddAAAAsaa dddddddddwwwaaaaaw sdddsddssaaaaaaaaa wddddawwwwwww"),
@@ -13,10 +14,7 @@ const walkthrough: List<(Text, Text)> = [
     "The Crowded Harbor",
     "dd wwwddaasss ddddwwwwa waDssDddddWwwwa aaa sddsssaaawwDww ddd dsssWwwa sddd",
   ),
-  (
-    "The Paper Crane",
-    "wwwwddswdddsss awwwwd dsds wasd dddWas wdsswa dsWWWwaasssa aWWaassssd wddddddsd",
-  ),
+  ("The Paper Crane", to_crane),
 ]
 
 fn main() {
