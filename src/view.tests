@@ -1,40 +1,26 @@
-// A Session runs the view with no terminal.
 import ./book { PageNumber }
 import ./bookmark { Bookmark, Progress }
 import ./game { new_at }
 import ./marks { Mark, marks_for }
 import ./page { Side, Spot }
+import ./screen_tests/window {
+  Window, contents_after, down_arrow, game_after, moves_after, quits, screen_after, typed,
+  unwrapped,
+}
 import /test/routes { moat_in_22, moat_in_24, to_crane, to_tab }
-
-const down = "\x1b[B"
-const shift_up = "\x1b[1;2A"
-
-fn render(edit session: ui.Session, edit game: Game, saving: Saving = :done) -> Frame {
-  session.render((edit provider) => with ui.View = edit provider { _ = show(edit game, saving) })
-}
-
-// Returns the game and the text on the screen after these keys are typed.
-fn typed(page_number: PageNumber, keys: Str, saving: Saving = :done) -> (Game, Text) {
-  var game = new_at(page_number), session = ui.Session.new((80, 24))
-  session.send_keys(keys)
-  text = render(edit session, edit game, saving).text()
-  (game, text)
-}
-
-fn screen_after(page_number: PageNumber, keys: Str) -> Text { typed(page_number, keys).1 }
-fn game_after(page_number: PageNumber, keys: Str) -> Game { typed(page_number, keys).0 }
 
 test "a page opens with its title, its story and the keys" {
   expect screen_after(1, "").contains(each("The Moat", "slipped downstream", "FRONT", "q quit"))
 }
 
 test "a push says how each piece moved" {
-  expect screen_after(1, to_tab + each("s", down))
+  expect screen_after(1, to_tab + each("s", down_arrow))
     .contains("The red tab slides down, the blue bridge up.")
 }
 
 test "Space, Shift and a capital all pull" {
   expect screen_after(1, "{to_tab}s").contains("Space: pull the tab up")
+  shift_up = "\x1b[1;2A"
   expect game_after(1, "{to_tab}s{each(" ", "W", shift_up)}").board().pose.offsets == [0, 0]
 }
 
@@ -79,7 +65,7 @@ test "a key does what its letter does, in each way that terminals send it" {
     ("D", each("\x1b[1;2C", "\x1b[c")),
     ("A", each("\x1b[1;2D", "\x1b[d")),
     (" ", each("\r", "\x1bOM")),
-    ("u", each("\x7f", "\x08")),
+    ("u", each("\x7f", "\x08")),  // Some terminals send Backspace as Ctrl-H.
   )
 
   expect game_after(1, "{to_tab}s{code}") == game_after(1, "{to_tab}s{letter}")
@@ -90,10 +76,9 @@ test "a key that the game doesn't use changes nothing" {
 }
 
 test "the keys still work in a window that's too small" {
-  var game = new_at(1), session = ui.Session.new((60, 10))
-  session.send_keys("d")
-  expect render(edit session, edit game).text().contains("Enlarge the window")
-  expect game.board() == game_after(1, "d").board()
+  var window = Window.new(new_at(1), (60, 10))
+  expect window.text_after("d").contains("Enlarge the window")
+  expect window.game.board() == game_after(1, "d").board()
 }
 
 test "a refusal says why" {
@@ -107,9 +92,8 @@ test "a refusal says why" {
 }
 
 test "a screen of any size can be drawn" (columns: u8, rows: u8) {
-  var game = new_at(1), session = ui.Session.new((Int(columns), Int(rows)))
-  text = render(edit session, edit game).text()
-  expect text.contains("The Moat") == (columns >= 80 and rows >= 24)
+  var window = Window.new(new_at(1), (Int(columns), Int(rows)))
+  expect window.text_after("").contains("The Moat") == (columns >= 80 and rows >= 24)
 }
 
 test "Space crawls through a hole" {
@@ -129,9 +113,6 @@ test "Space peels and glues, and the glue is counted" {
   expect screen_after(5, "ddww dd dssd ").contains("blue and yellow strips now move in opposite")
   expect screen_after(5, "ddww dd assd ").contains("Glue ●●")
 }
-
-// Puts the rows of a screen on one line, so that a sentence can be found however it's wrapped.
-fn unwrapped(screen: Str) -> Text { screen.words().list().join(" ") }
 
 test "gluing a loop that fights itself says so, and uses the dab" {
   screen = unwrapped(screen_after(5, each("wwdd dd  ", "wwdd ssdd  ")))
@@ -171,10 +152,6 @@ test "u takes back one action at a time, glue included, and passes over refusals
   expect game_after(1, "{to_tab}ssssu").board() == game_after(1, "{to_tab}ss").board()
   expect game_after(5, "ddww dd {each("u", "\x7f")}").board() == game_after(5, "ddww dd").board()
   expect screen_after(1, "duu").contains("nothing to undo")
-}
-
-test "Backspace undoes on a terminal that sends it as Ctrl-H" {
-  expect game_after(1, "d\x08").board() == new_at(1).board()
 }
 
 test "r starts the page again, and can itself be undone" {
@@ -230,10 +207,10 @@ test "a hint or a look at the help leaves the page, and what can be undone, as t
 test "the crane ends the book, beats her wings, and r starts it again" {
   expect screen_after(8, to_crane).contains("Space: greet the crane")
 
-  var game = game_after(8, "{to_crane} "), session = ui.Session.new((80, 24))
-  first = render(edit session, edit game).text()
-  session.advance(3 * wing_beat)
-  expect first.contains("T H E   E N D") and render(edit session, edit game).text() != first
+  var window = Window.new(game_after(8, "{to_crane} "))
+  first = window.text_after("")
+  window.session.advance(3 * wing_beat)
+  expect first.contains("T H E   E N D") and window.text_after("") != first
   expect screen_after(8, "{to_crane} r").contains("open the book")
   expect screen_after(8, "{to_crane} r ").contains("The Moat")
 }
@@ -244,16 +221,16 @@ fn column_of(frame: Frame, row: Size, text: Str) -> Int {
 }
 
 test "a slide is shown a third at a time, in step on both sides" {
-  var game = new_at(4), session = ui.Session.new((80, 24))
-  session.send_keys("wddddddddA")
+  var window = Window.new(new_at(4))
+  window.session.send_keys("wddddddddA")
   for thirds in 1..=3 {
-    frame = render(edit session, edit game)
+    frame = window.frame_after("")
     expect column_of(frame, 12, "┬B┬") == 4 * 3 + thirds
     expect column_of(frame, 12, "▔▔▔") == 41 + 2 * 3 + thirds
-    session.advance(slide_beat)
+    window.session.advance(slide_beat)
   }
 
-  expect game.lag == 0
+  expect window.game.lag == 0
 }
 
 // Every key draws the screen, so a long list is slow.
@@ -274,13 +251,6 @@ test "whatever is typed, undoing it all gives back the page" (
 test "a piece that's in the way is named, with the side that it's on" {
   screen = screen_after(7, "dd wwwdddaasss ddddwwwwa waDssDddddWW")
   expect screen.contains("the yellow strip would run into the blue strip, on the back.")
-}
-
-fn quits(take game: Game, keys: Str) -> Bool {
-  var session = ui.Session.new((80, 24))
-  session.send_keys(keys)
-  _ = render(edit session, edit game)
-  session.has_quit()
 }
 
 test "q asks first however often it's typed, and the key that stays does nothing else" {
@@ -316,7 +286,7 @@ test "any other key goes back to the hint, the jam or the help that was showing"
     "\x1a",
     "\x1bq",
     "\x1b[1;5C",
-    down,
+    down_arrow,
   )
   expect typed(page_number, "{keys}q{key}") == typed(page_number, keys)
 }
@@ -331,27 +301,21 @@ test "the question names the page that's open now" {
 }
 
 test "the whole question can be read, even in a window that's too small for the book" {
-  var game = new_at(4), session = ui.Session.new(each((80, 24), (40, 10), (80, 3), (20, 6)))
-  session.send_keys("q")
+  var window = Window.new(new_at(4), each((80, 24), (40, 10), (80, 3), (20, 6)))
   (saving, words) = each(
     (Saving.done, "Your place is kept."),
     (Saving.under_way, "Still saving."),
     (Saving.failed, "Nothing is saved. Start with --page 4 to get back here."),
   )
 
-  expect unwrapped(render(edit session, edit game, saving).text())
+  expect unwrapped(window.text_after("q", saving))
     == "Do you want to quit? {words} y: quit any other key: stay"
 }
 
 test "the question can be drawn on a screen of any size" (columns: u8, rows: u8) {
-  var game = new_at(1), session = ui.Session.new((Int(columns), Int(rows)))
-  session.send_keys("q")
-  text = render(edit session, edit game, each(Saving.all)).text()
+  var window = Window.new(new_at(1), (Int(columns), Int(rows)))
+  text = window.text_after("q", each(Saving.all))
   expect text.contains("y: quit") or columns < 40 or rows < 3
-}
-
-fn moves_after(page_number: PageNumber, keys: Str) -> Int? {
-  (try screen_after(page_number, keys).lines()[0].cut_text("Moves ").1).cut(' ').0.to_int()
 }
 
 test "the top line counts moves, and undo brings back the count from before" {
@@ -393,14 +357,6 @@ test "reading the book again starts at the first page, and keeps the bests" {
   expect game.page_number() == 1 and game.bookmark.pages[7].best == 79
 }
 
-// Returns the pages' lines in the contents, with single spaces between their words.
-fn contents_after(page_number: PageNumber, keys: Str) -> List<Text> {
-  screen_after(page_number, keys)
-    .lines()
-    .filter(line => line.contains("The "))
-    .map(line => unwrapped(line))
-}
-
 test "the contents has a line for each page, and the current one is chosen" {
   expect contents_after(1, "{moat_in_24} c") == [
     "1 The Moat 24 22",
@@ -440,7 +396,7 @@ test "turning the page opens the next one as it was left" {
 }
 
 test "choosing stops at the ends, and other keys do nothing in the contents" {
-  (keys, chosen) = each(("s", 5), (down, 5), ("\x1b[A", 3), ("wwwwws", 2), ("sssssssw", 7))
+  (keys, chosen) = each(("s", 5), (down_arrow, 5), ("\x1b[A", 3), ("wwwwws", 2), ("sssssssw", 7))
   expect game_after(4, "c{keys}").chosen == chosen
   expect typed(4, "wc{each("a", "d", "u", "r", "b", "h", "?", "y")}") == typed(4, "wc")
 }
@@ -459,19 +415,16 @@ test "c only closes the help" { expect typed(1, "?c") == typed(1, "") }
 test "the cover names the current page, and Space opens that" {
   page_number = each(1..=8)
   title = book.pages[page_number - 1].title
-  var game = Game.at_cover(new_at(page_number).bookmark), session = ui.Session.new((80, 24))
-  expect render(edit session, edit game)
-    .text()
+  var window = Window.new(Game.at_cover(new_at(page_number).bookmark))
+  expect window.text_after("")
     .contains("Space: open the book at page {page_number}, {title}    c: contents    q: quit")
-  session.send_keys(" ")
-  expect render(edit session, edit game).text().contains("Page {page_number} of 8")
+  expect window.text_after(" ").contains("Page {page_number} of 8")
 }
 
 test "the top line has room for all that it says, and warns only after a failed save" {
   saving = each(Saving.all)
-  var game = new_at(5), session = ui.Session.new((80, 24))
   warning = if saving is :failed { "Not saved " } else { "" }
-  expect unwrapped(render(edit session, edit game, saving).text().lines()[0])
+  expect unwrapped(typed(5, "", saving).1.lines()[0])
     == "Page 5 of 8 Moves 0 The Tangled Orchard {warning}Glue ○○"
 }
 
