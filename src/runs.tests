@@ -9,15 +9,12 @@ import ./encoding
 import ./main
 import /test/routes { moat_in_22, to_crane }
 
-fn on_machine(scene: fn()) {
+fn on_machine(has_home: Bool = true, scene: fn()) {
+  // The disk only starts with files, so this one is there to make the home folder exist.
+  files: List<(Str, [u8])> = if has_home { [("home/placeholder", "".bytes)] } else { [] }
+  settings: List<Str> = if has_home { ["HOME=home"] } else { [] }
   run_as_written()
-  scenarios.run(
-    main.main,
-    autostart: false,
-    settings: ["HOME=home"],
-    files: [("home/other", "")],
-    scene,
-  )
+  scenarios.run(main.main, autostart: false, settings: settings, files: files, scene)
 }
 
 const usual_file = "home/.popup-bookmark"
@@ -181,8 +178,7 @@ test "a save that fails is tried again, with no key pressed" with scenarios {
 }
 
 test "with no home folder, the game can still be played" with scenarios {
-  run_as_written()
-  scenarios.run(main.main, autostart: false, () => {
+  on_machine(has_home: false, () => {
     game = started("--page 1", "Not saved")
     press(game, "w", "Moves 1")
     expect screen(game).contains("Not saved")
@@ -400,19 +396,6 @@ test "no key waits for the disk" with scenarios {
   })
 }
 
-test "SIGTERM waits for a slow disk, and loses nothing" with scenarios {
-  on_machine(() => {
-    first = started("--page 1", "Moves 0")
-    scenarios.set_disk_fault(:slow(3s))
-    press(first, "d", "Moves 1")
-    press(first, "dw", "Moves 3")
-    first.signal(:term)
-    expect first.wait_for_exit(30s) == 143 and first.stderr() == ""
-    scenarios.set_disk_fault(:ok)
-    quit(started("--page 1", "Moves 3"))
-  })
-}
-
 // Ends the game by a signal, or else by these keys.
 type Farewell = signal(SignalKind) | keys(Text)
 
@@ -435,7 +418,7 @@ fn send(game: HostProcess, farewell: Farewell) {
 test "however the game ends, it waits just as long as its saves take" with scenarios {
   set_time_limit(120s)
   (farewell, status) = farewells[each(0..farewells.size)]
-  (flush, flushes_done) = (each(1ms, 2s, 7s), each(0..=4))
+  (flush, flushes_done) = (each(1ms, 2s, 3s, 7s), each(0..=4))
   on_machine(() => {
     first = started("--page 1", "Moves 0")
     scenarios.set_disk_fault(:slow(flush))
@@ -472,8 +455,7 @@ const no_home_line =
 
 test "with no home folder, the game says why nothing was saved" with scenarios {
   (arguments, expected) = each(("--page 1", no_home_line), ("--page 1 --bookmark mine", ""))
-  run_as_written()
-  scenarios.run(main.main, autostart: false, () => {
+  on_machine(has_home: false, () => {
     game = started(arguments, "Moves 0")
     press(game, "d", "Moves 1")
     quit(game)
@@ -493,8 +475,7 @@ test "a game that ends unsaved says why, once, with its usual status" with scena
     :other_file => (" --bookmark mine", "exists")
   }
 
-  run_as_written()
-  scenarios.run(main.main, autostart: false, () => {
+  on_machine(has_home: false, () => {
     game = started("--page 1{option}", "Moves 0")
     if trouble is :full_disk { scenarios.set_disk_fault(:full) }
     if trouble is :other_file { bring_in("my notes") }
