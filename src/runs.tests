@@ -1,61 +1,12 @@
 // These tests run whole games on a simulated machine, whose disk lasts from one to the next.
-import file_changes
-import io
 import sim
 import unix { SignalKind }
-import extra/tui
-import server/scenarios { HostProcess, becomes_true, read_file_bytes, start_command, write_file }
-import ./encoding
-import ./main
-import /test/routes { moat_in_22, to_crane }
-
-fn on_machine(has_home: Bool = true, scene: fn()) {
-  // The disk only starts with files, so this one is there to make the home folder exist.
-  files: List<(Str, [u8])> = if has_home { [("home/placeholder", "".bytes)] } else { [] }
-  settings: List<Str> = if has_home { ["HOME=home"] } else { [] }
-  run_as_written()
-  scenarios.run(main.main, autostart: false, settings: settings, files: files, scene)
+import server/scenarios { becomes_true, read_file_bytes, write_file }
+import ./run_tests/machine {
+  Arrival, bring_in, expect_refused, farewells, on_machine, press, quit, screen, send, started,
+  usual_file,
 }
-
-const usual_file = "home/.popup-bookmark"
-
-fn screen(game: HostProcess) -> Text {
-  var pane = tui.Pane.new(80, 24, 0)
-  _ = pane.push(game.terminal_output().bytes)
-  pane.frame(0).text()
-}
-
-// Types the keys, and waits for the screen to show the text.
-fn press(game: HostProcess, keys: Str, expected: Str) {
-  game.type_text(keys)
-  expect becomes_true(1s, () => screen(game).contains(expected))
-}
-
-fn started(arguments: Str, expected: Str) -> HostProcess {
-  game = start_command(arguments, has_terminal: true)
-  press(game, "", expected)
-  game
-}
-
-fn quit(game: HostProcess) {
-  game.type_text("qy")
-  expect game.wait_for_exit(1s) == 0
-}
-
-test "the next run has the same page, and all that could be undone" with scenarios {
-  on_machine(() => {
-    first = started("--page 5", "Moves 0")
-    press(first, "wwdd dd rq", "Your place is kept.")
-    quit(first)
-
-    second = started("", "open the book at page 5")
-    press(second, " ", "Moves 0")
-    press(second, "u", "Moves 8")
-    expect screen(second).contains(each("Glue ●○", "Space: glue the flap"))
-    quit(second)
-    expect read_file_bytes(usual_file) is not none
-  })
-}
+import /test/routes { moat_in_22 }
 
 test "Ctrl-C and signals lose nothing" with scenarios {
   how: SignalKind? = each(none, :term, :hup)
@@ -77,58 +28,6 @@ test "keys that arrive together with Ctrl-C are kept" with scenarios {
     first.type_text("wwx\x03")
     expect first.wait_for_exit(1s) == 130
     quit(started("--page 1", "Moves 2"))
-  })
-}
-
-test "after the ending, the next run starts at the first page" with scenarios {
-  on_machine(() => {
-    first = started("--page 8", "Moves 0")
-    press(first, "{to_crane} ", "T H E   E N D")
-    quit(first)
-
-    second = started("", "open the book at page 1")
-    press(second, "c", "79 *")
-    quit(second)
-  })
-}
-
-fn expect_refused(arguments: Str, words: Str) {
-  result = scenarios.run_command(arguments)
-  expect result.exit_code == 1 and result.stderr.contains(words)
-}
-
-test "a file that's no good is named with the reason, and left as it was" with scenarios {
-  on_machine(() => {
-    first = started("--page 5", "Moves 0")
-    press(first, "wwdd dd r", "folds shut")
-    quit(first)
-
-    whole = read_file_bytes(usual_file) else panic("nothing was saved")
-    cases: List<(List<u8>, Text)> = [
-      (copy "hello".bytes, "it isn't a bookmark"),
-      ([], "it's empty"),
-      (copy whole[..whole.size / 2], "it's cut short"),
-    ]
-
-    for (contents, reason) in cases {
-      write_file("mark", contents)
-      expect_refused("--bookmark mark", "bookmark mark: {reason}")
-      expect read_file_bytes("mark") == contents
-    }
-
-    expect_refused("--bookmark home", "bookmark home: ")
-  })
-}
-
-test "a second game on a bookmark doesn't start, and the first plays on" with scenarios {
-  on_machine(() => {
-    first = started("--page 1", "Moves 0")
-    press(first, "hcssqqqnc", "Hint: go to the stars")
-    expect_refused("", "another game has it open")
-    quit(started("--page 2 --bookmark other", "Moves 0"))
-    press(first, "w", "Moves 1")
-    quit(first)
-    quit(started("--page 1", "Moves 1"))
   })
 }
 
@@ -222,65 +121,12 @@ test "the question puts back a bookmark that was removed during play" with scena
   })
 }
 
-test "of games that start together on one bookmark, just one plays" with scenarios {
-  is_new = each(true, false)
-  on_machine(() => {
-    if not is_new { quit(started("--page 1", "Moves 0")) }
-    games = List.filled_by(3, _ => start_command("--page 1", has_terminal: true))
-    scenarios.wait(2s)
-    expect games.count(game => game.exit_code() == 1) == 2
-    quit(games.first_where(game => game.exit_code() is none) else panic("none is playing"))
-  })
-}
-
-test "the next run has a hurry, and can undo it" with scenarios {
-  on_machine(() => {
-    first = started("--page 5", "Moves 0")
-    press(first, "wwdd dd b", "Moves 33")
-    expect screen(first).contains("Glue ●○")
-    sides = screen(first).lines()[..20].join("\n")
-    quit(first)
-
-    second = started("", "open the book at page 5")
-    press(second, " ", sides)
-    press(second, "u", "Moves 8")
-    expect screen(second).contains("Glue ●○") and screen(second).contains("Space: glue the flap")
-    quit(second)
-  })
-}
-
-test "a bookmark from before there was a b can be played on" with scenarios {
-  on_machine(() => {
-    write_file(usual_file, encoding.old_file())
-    game = started("", "open the book at page 5")
-    press(game, "c", "22 *")
-    press(game, " u", "Moves 8")
-    expect screen(game).contains("Space: glue the flap")
-    press(game, "b", "Moves 33")
-    quit(game)
-  })
-}
-
 // Returns a bookmark that has the first page's star, which is also left in the file `other`.
 fn make_other() -> List<u8> {
   game = started("--page 1 --bookmark other", "Moves 0")
   press(game, "{moat_in_22} ", "Page 2 of 8")
   quit(game)
   read_file_bytes("other") else panic("nothing was saved")
-}
-
-// A copy writes into the file that's there, and a move puts another in its place.
-type Arrival = copied | moved
-
-// Puts the contents in the file `mine`. Like cp and mv, this doesn't wait for the disk.
-fn bring_in(contents: [u8], arrival: Arrival = :copied) {
-  path: Path = if arrival is :copied { "mine" } else { "moving" }
-  scenarios.main_host().run_function(() => {
-    file_changes.create(path, durable: false).add(contents) catch e { panic("{e}") }
-    if arrival is :moved {
-      io.rename(path, "mine", durable: false) catch e { panic("{e}") }
-    }
-  })
 }
 
 test "a bookmark that's copied in during play is left alone, with warnings" with scenarios {
@@ -394,25 +240,6 @@ test "no key waits for the disk" with scenarios {
       scenarios.wait(500ms)
     }
   })
-}
-
-// Ends the game by a signal, or else by these keys.
-type Farewell = signal(SignalKind) | keys(Text)
-
-const farewells: List<(Farewell, Int)> = [
-  (:keys("qy"), 0),
-  (:keys("\x03"), 130),
-  (:signal(:hup), 129),
-  (:signal(:int), 130),
-  (:signal(:quit), 131),
-  (:signal(:term), 143),
-]
-
-fn send(game: HostProcess, farewell: Farewell) {
-  match farewell {
-    :signal(kind) => game.signal(kind)
-    :keys(keys) => game.type_text(keys)
-  }
 }
 
 test "however the game ends, it waits just as long as its saves take" with scenarios {
