@@ -25,6 +25,25 @@ test "a screen of any size can be drawn" (columns: u8, rows: u8) {
   expect window.text_after("").contains("The Moat") == (columns >= 80 and rows >= 24)
 }
 
+test "a larger window has the book in its middle" {
+  var window = Window.new(new_at(1))
+  book_rows = window.text_after("d").split('\n').map(row => row.pad_end(80))
+  window.session.resize((101, 31))
+  blank = " ".repeat(101)
+  expect window.text_after("").split('\n').map(row => row.pad_end(101))
+    == List.filled(3, blank)
+      + book_rows.map(row => " ".repeat(10) + row + " ".repeat(11))
+      + List.filled(4, blank)
+}
+
+test "a window that's a column or a row too small has only a notice" {
+  var window = Window.new(new_at(1))
+  _ = window.frame_after("d")
+  window.session.resize(each((79, 24), (80, 23)))
+  expect unwrapped(window.text_after(""))
+    == "The book needs 80 columns and 24 rows. Enlarge the window, or press q to quit."
+}
+
 test "the keys still work in a window that's too small" {
   var window = Window.new(new_at(1), (60, 10))
   expect window.text_after("d").contains("Enlarge the window")

@@ -1,6 +1,7 @@
 // What the next run finds.
 import server/scenarios { read_file_bytes, write_file }
 import ../encoding
+import ../screen_tests/window { worm_body }
 import ./machine { on_machine, press, quit, screen, started, usual_file }
 import /test/routes { to_crane }
 
@@ -31,6 +32,18 @@ test "the next run has a hurry, and can undo it" with scenarios {
     press(second, " ", sides)
     press(second, "u", "Moves 8")
     expect screen(second).contains("Glue ●○") and screen(second).contains("Space: glue the flap")
+    quit(second)
+  })
+}
+
+test "the next run has the worm facing as it did, even after a refusal" with scenarios {
+  on_machine(() => {
+    first = started("--page 1", "Moves 0")
+    press(first, "a", "You stop at the edge of the page.")
+    quit(first)
+
+    second = started("--page 1", "Moves 0")
+    expect worm_body(screen(second)) == "▜▄▞"
     quit(second)
   })
 }

@@ -2,6 +2,23 @@
 import server/scenarios { read_file_bytes, start_command, write_file }
 import ./machine { expect_refused, on_machine, press, quit, started, usual_file }
 
+test "--help names both options, and makes no bookmark" with scenarios {
+  on_machine(() => {
+    result = scenarios.run_command("--help")
+    expect result.exit_code == 0 and result.stdout.contains(each("--page N", "--bookmark FILE"))
+    expect read_file_bytes(usual_file) is none
+  })
+}
+
+test "a --page that's no number is refused, and makes no bookmark" with scenarios {
+  on_machine(() => {
+    result = scenarios.run_command("--page two")
+    expect result.exit_code == 2
+    expect result.stderr == "popup: --page has to be an integer (see --help)\n"
+    expect read_file_bytes(usual_file) is none
+  })
+}
+
 test "a file that's no good is named with the reason, and left as it was" with scenarios {
   on_machine(() => {
     first = started("--page 5", "Moves 0")

@@ -1,5 +1,6 @@
 // The cover, the contents and the ending.
 import ../book { PageNumber }
+import ../bookmark { Bookmark }
 import ../game { Game, new_at }
 import ./window { Window, contents_after, down_arrow, game_after, quits, screen_after, typed }
 import /test/routes { moat_in_24, to_crane }
@@ -11,6 +12,13 @@ test "the cover names the current page, and Space opens that" {
   expect window.text_after("")
     .contains("Space: open the book at page {page_number}, {title}    c: contents    q: quit")
   expect window.text_after(" ").contains("Page {page_number} of 8")
+}
+
+test "any other key on the cover opens the page too, and does nothing else" {
+  var window = Window.new(Game.at_cover(Bookmark.new()))
+  screen = window.text_after(each("x", "d", "u", "r"))
+  expect screen.contains(each("Page 1 of 8", "Moves 0", "slipped downstream"))
+  expect (window.game, screen) == typed(1, "")
 }
 
 test "the contents has a line for each page, and the current one is chosen" {
@@ -58,6 +66,12 @@ test "the crane ends the book, and r starts it again" {
   expect screen_after(8, "{to_crane} ").contains("T H E   E N D")
   expect screen_after(8, "{to_crane} r").contains("open the book")
   expect screen_after(8, "{to_crane} r ").contains("The Moat")
+}
+
+test "a page's keys leave the ending up" {
+  ending = typed(8, "{to_crane}h ")
+  expect ending.1.contains("T H E   E N D")
+  expect typed(8, "{to_crane}h " + " duh?"[..each(1..=5)]) == ending
 }
 
 test "reading the book again starts at the first page, and keeps the bests" {

@@ -1,6 +1,6 @@
 // Counting moves, finishing a page, and its best.
 import ../bookmark { Bookmark, Progress }
-import ./window { contents_after, game_after, moves_after, screen_after }
+import ./window { contents_after, game_after, moves_after, screen_after, words_after }
 import /test/routes { moat_in_22, moat_in_24, to_crane, to_tab }
 
 test "the top line counts moves, and undo brings back the count from before" {
@@ -25,6 +25,13 @@ test "on the goal, the story gives way to the count and the fewest possible" {
   expect not screen.contains("slipped downstream")
   expect screen_after(1, "{moat_in_24}a").contains("slipped downstream")
   expect screen_after(8, to_crane).contains("You made it in 79 moves. The fewest possible is 79.")
+}
+
+test "on the goal, a refusal or an undo still has its own words" {
+  expect words_after(1, "{moat_in_22}d") == "You stop at the edge of the page."
+  undone = "{moat_in_22}dau"
+  expect words_after(1, undone) == "Undone." and moves_after(1, undone) == 22
+  expect screen_after(1, undone).contains("Space: turn the page")
 }
 
 test "Space turns the page from its corner" {

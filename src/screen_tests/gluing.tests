@@ -1,11 +1,16 @@
 // Gluing and peeling a loose joint.
-import ./window { screen_after, unwrapped }
+import ./window { screen_after, unwrapped, words_after }
 
 test "Space peels and glues, and the glue is counted" {
   expect screen_after(5, "ddww dd").contains(each("Glue ○○", "Space: peel the flap apart"))
   expect screen_after(5, "ddww dd ").contains(each("Glue ●○", "Space: glue the flap"))
   expect screen_after(5, "ddww dd dssd ").contains("blue and yellow strips now move in opposite")
   expect screen_after(5, "ddww dd assd ").contains("Glue ●●")
+}
+
+test "peeling says which strips come apart" {
+  expect words_after(5, "wwdd dd ")
+    == "You peel off the glue, and keep it. The red and blue strips come apart here."
 }
 
 test "gluing a loop that fights itself says so, and uses the dab" {

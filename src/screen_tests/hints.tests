@@ -3,8 +3,8 @@ import ../book { PageNumber }
 import ../game { new_at }
 import ../marks { Mark, marks_for }
 import ../page { Side, Spot }
-import ./window { game_after, screen_after, typed, unwrapped }
-import /test/routes { to_tab }
+import ./window { game_after, screen_after, typed, unwrapped, words_after }
+import /test/routes { to_crane, to_tab }
 
 test "a hint says where to go, and stays until the worm does something there" {
   expect screen_after(2, each("h", "hdw"))
@@ -13,6 +13,13 @@ test "a hint says where to go, and stays until the worm does something there" {
   expect screen_after(1, "{to_tab}sssh").contains("the way is open")
   expect screen_after(1, "{to_tab}ssshdwwddddddssd").contains("Hint")
   expect not screen_after(1, "{to_tab}ssshdwwddddddssdd").contains("Hint")
+}
+
+test "a hint and its stars go when the worm bumps into something, and don't come back" {
+  expect screen_after(1, "h").contains("***")
+  expect words_after(1, "ha") == "You stop at the edge of the page."
+  expect words_after(1, "had") == book.pages[0].story
+  expect not screen_after(1, each("ha", "had")).contains(each("Hint", "*"))
 }
 
 test "a hint says what to do, and its stars are on the cell to do it from" {
@@ -37,6 +44,10 @@ test "a hint doesn't send the worm to where it's already standing" {
   )
 
   expect screen_after(1, keys).contains(words)
+}
+
+test "on the last page's goal, the hint is to greet the crane" {
+  expect words_after(8, "{to_crane}h") == "Hint: you're there. Press Space to greet the crane."
 }
 
 test "? shows the help, and the key that closes it does nothing else" {

@@ -3,7 +3,7 @@ import ../book { PageNumber }
 import ../game { new_at }
 import ../marks { marks_for }
 import ../page { Direction }
-import ./window { down_arrow, game_after, screen_after }
+import ./window { down_arrow, game_after, moves_after, screen_after, words_after, worm_body }
 import /test/routes { to_tab }
 
 test "each arrow and letter walks its own way, and pulls with Shift" {
@@ -30,6 +30,16 @@ test "each arrow and letter walks its own way, and pulls with Shift" {
   expect pulled.act(:pull(direction)) is :slid(0, _)
   key = each(letter.upper_ascii(), "\x1b[1;2{code}")
   expect game_after(page_number, to_pull + key).board() == pulled
+}
+
+test "the worm faces the way that it last walked, even after b" {
+  (keys, body) = each(("d", "▚▄▛"), ("dw", "▝█▘"), ("dwa", "▜▄▞"), ("dwab", "▜▄▞"))
+  expect worm_body(screen_after(1, keys)) == body
+}
+
+test "a walk that's refused still turns the worm, and is no move" {
+  expect words_after(1, "a") == "You stop at the edge of the page."
+  expect moves_after(1, "a") == 0 and worm_body(screen_after(1, "a")) == "▜▄▞"
 }
 
 test "Space, Shift and a capital all pull" {

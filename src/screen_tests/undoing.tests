@@ -1,7 +1,7 @@
 // Undoing, and restarting a page.
 import ../book { PageNumber }
 import ../game { new_at }
-import ./window { game_after, screen_after }
+import ./window { game_after, screen_after, words_after }
 import /test/routes { to_tab }
 
 test "u takes back one action at a time, glue included, and passes over refusals" {
@@ -13,6 +13,11 @@ test "u takes back one action at a time, glue included, and passes over refusals
 test "r starts the page again, and can itself be undone" {
   expect game_after(5, "ddww dd r").board() == new_at(5).board()
   expect game_after(5, "ddww dd ru").board() == game_after(5, "ddww dd ").board()
+}
+
+test "r says that it can be undone" {
+  expect words_after(5, "wwdd dd r")
+    == "The page folds shut, and opens as you found it. Press u if you didn't mean that."
 }
 
 // Every key draws the screen, so a long list is slow.

@@ -44,6 +44,19 @@ pub fn moves_after(page_number: PageNumber, keys: Str) -> Int? {
   (try screen_after(page_number, keys).lines()[0].cut_text("Moves ").1).cut(' ').0.to_int()
 }
 
+// Returns the words under the page, on one line.
+pub fn words_after(page_number: PageNumber, keys: Str) -> Text {
+  unwrapped(screen_after(page_number, keys).lines()[20..22].join(" "))
+}
+
+// Returns what's drawn under the worm's spectacles.
+pub fn worm_body(screen: Str) -> Text {
+  rows = screen.lines()
+  row = rows.find_where(line => line.contains("o-o")) else panic("there's no worm")
+  column = rows[row].cut_text("o-o").0.char_count()
+  rows[row + 1].char_list()[column..column + 3].map(glyph => "{glyph}").join("")
+}
+
 // Returns the pages' lines in the contents, with single spaces between their words.
 pub fn contents_after(page_number: PageNumber, keys: Str) -> List<Text> {
   screen_after(page_number, keys)
