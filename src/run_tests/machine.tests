@@ -37,10 +37,11 @@ pub fn started(arguments: Str, expected: Str) -> HostProcess {
   game
 }
 
-// Expects a game to end as it starts, with these words on standard error.
-pub fn expect_refused(arguments: Str, words: Str) {
-  result = scenarios.run_command(arguments)
-  expect result.exit_code == 1 and result.stderr.contains(words)
+// Expects a game not to start on this bookmark, and to give this reason.
+pub fn expect_refused(file: Str, reason: Str) {
+  result = scenarios.run_command(if file == usual_file { "" } else { "--bookmark {file}" })
+  expect result.exit_code == 1
+  expect result.stderr == "popup: can't use the bookmark {file}: {reason}\n"
 }
 
 pub fn quit(game: HostProcess) {

@@ -49,7 +49,7 @@ test "the page says Not saved until the bookmark's folder is made" with scenario
     write_file("folder/other", "")
     first.type_text("w")
     expect becomes_true(1s, () => not screen(first).contains("Not saved"))
-    expect_refused("--bookmark folder/mark", "another game has it open")
+    expect_refused("folder/mark", "another game has it open")
     quit(first)
     quit(started("--page 2 --bookmark folder/mark", "Moves 2"))
   })
@@ -97,10 +97,10 @@ test "a game that ends unsaved says why, once, with its usual status" with scena
   (farewell, status) = farewells[each(0..farewells.size)]
   trouble = each(Trouble.all)
   (option, reason) = match trouble {
-    :no_home => ("", "no home folder")
-    :no_folder => (" --bookmark folder/mine", "no such file or folder")
-    :full_disk => (" --bookmark mine", "full")
-    :other_file => (" --bookmark mine", "exists")
+    :no_home => ("", "there's no home folder, so name a file with --bookmark FILE")
+    :no_folder => (" --bookmark folder/mine", `"folder/mine": no such file or folder`)
+    :full_disk => (" --bookmark mine", `"mine": the disk is full`)
+    :other_file => (" --bookmark mine", `"mine": it already exists`)
   }
 
   on_machine(has_home: false, () => {
@@ -111,8 +111,6 @@ test "a game that ends unsaved says why, once, with its usual status" with scena
     scenarios.wait(2s)
     send(game, farewell)
     expect game.wait_for_exit(1s) == status
-    lines = game.stderr().lines().map(line => Text(line))
-    expect lines.size == 1
-    expect lines[0].starts_with("popup: not saved: ") and lines[0].contains(reason)
+    expect game.stderr() == "popup: not saved: {reason}\n"
   })
 }

@@ -29,16 +29,16 @@ test "a file that's no good is named with the reason, and left as it was" with s
     cases: List<(List<u8>, Text)> = [
       (copy "hello".bytes, "it isn't a bookmark"),
       ([], "it's empty"),
-      (copy whole[..whole.size / 2], "it's cut short"),
+      (copy whole[..whole.size / 2], "it's cut short or damaged"),
     ]
 
     for (contents, reason) in cases {
       write_file("mark", contents)
-      expect_refused("--bookmark mark", "bookmark mark: {reason}")
+      expect_refused("mark", reason)
       expect read_file_bytes("mark") == contents
     }
 
-    expect_refused("--bookmark home", "bookmark home: ")
+    expect_refused("home", "it's a folder")
   })
 }
 
@@ -46,7 +46,7 @@ test "a second game on a bookmark doesn't start, and the first plays on" with sc
   on_machine(() => {
     first = started("--page 1", "Moves 0")
     press(first, "hcssqqqnc", "Hint: go to the stars")
-    expect_refused("", "another game has it open")
+    expect_refused(usual_file, "another game has it open")
     quit(started("--page 2 --bookmark other", "Moves 0"))
     press(first, "w", "Moves 1")
     quit(first)
