@@ -15,6 +15,16 @@ import ./encoding
 const tries_to_open = 5
 const max_ms_between_tries = 40
 
+// Another game has the file, so this one can't open it.
+pub data InUse {}
+
+// The file has bytes that aren't this game's own, so a save leaves it alone.
+pub data Foreign { path: Path }
+
+pub Foreign is Shown {
+  fn text(self) -> LogLine { "{io.error(@path, :exists)}" }
+}
+
 pub type BookmarkFile {
   path: Path,
   // The file that was last read or saved, which is kept open for its lock.
@@ -66,20 +76,22 @@ fn hold(path: Path) -> io.File {
   file
 }
 
-// Returns the file and what it holds. Fails with an encoding.Flaw or an io.Error, whose reason is
-// :busy if another game has the file.
+// Returns the file and what it holds. Fails with InUse, an encoding.Flaw or an io.Error.
 pub fn open(path: Path) -> (BookmarkFile, Bookmark) {
-  for _ in 1..tries_to_open {
-    return open_once(path) catch io.Error { reason: :busy, .. } {
+  for tries in 0..tries_to_open {
+    if tries > 0 {
       _ = tasks.sleep(Duration.from_ms(Random.below(max_ms_between_tries)))
-      continue
     }
+
+    opened = open_once(path) catch io.Error { reason: :busy, .. } { continue }
+    return opened else continue
   }
 
-  open_once(path)
+  fail InUse {}
 }
 
-fn open_once(path: Path) -> (BookmarkFile, Bookmark) {
+// Returns none if the file was missing, but turned up before this game had made it.
+fn open_once(path: Path) -> (BookmarkFile, Bookmark)? {
   file = hold(path) catch io.Error { reason: :missing | :not_folder, .. } { return create(path) }
 
   // A large file of some other kind is refused without reading it all.
@@ -90,12 +102,12 @@ fn open_once(path: Path) -> (BookmarkFile, Bookmark) {
   (BookmarkFile { path, held: file, known: contents, durable }, bookmark)
 }
 
-// A new book is saved at once, so that there's a file to lock. It can be played even if that fails,
-// unless another game got there first.
-fn create(path: Path) -> (BookmarkFile, Bookmark) {
+// A new book is saved at once, so that there's a file to lock. It can be played even if that fails.
+// Returns none if another game got there first.
+fn create(path: Path) -> (BookmarkFile, Bookmark)? {
   var file = BookmarkFile { path }
   file.save(Bookmark.new()) catch e {
-    if e.reason is :exists | :busy { fail io.error(path, :busy) }
+    if e is Foreign(_) | io.Error { reason: :exists | :busy, .. } { return none }
   }
 
   (file, Bookmark.new())
@@ -106,7 +118,7 @@ fn has_contents(file: io.File, contents: List<u8>?) -> Bool {
 }
 
 // Makes sure that the file has this game's own bytes, and holds it. Returns none if it's missing.
-// Fails with :exists if it has anything else, since saving over that would lose it.
+// Fails with Foreign if it has anything else, since saving over that would lose it.
 fn BookmarkFile.reclaim(edit self) -> io.Stat? {
   found = try io.stat(@path)
 
@@ -116,7 +128,7 @@ fn BookmarkFile.reclaim(edit self) -> io.Stat? {
   if has_contents(file, @tried) {
     @known = @tried.take()
   } else if not has_contents(file, @known) {
-    fail io.error(@path, :exists)
+    fail Foreign { path: @path }
   }
 
   if not is_held { @held = file }
@@ -149,7 +161,7 @@ pub fn BookmarkFile.save(edit self, bookmark: Bookmark) {
 
       // Another file may have arrived during that flush, or even while this one is being read.
       checked = @reclaim()
-      if folder.stat(name) is some(now) and now != checked { fail io.error(path, :exists) }
+      if folder.stat(name) is some(now) and now != checked { fail Foreign { path } }
       (@tried, @durable) = (contents, none)
       draft.commit_unsynced()
       @known = @tried.take()

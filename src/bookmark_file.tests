@@ -42,7 +42,7 @@ test "a second game is kept out, before and after a save, and under another name
   var (file, _) = open("mark")
   file_details.make_symlink("mark", "link")
   for page_number in 1..=each(1, 3) { file.save(open_at(page_number)) }
-  expect open(each("mark", "link")) fails io.Error { reason: :busy, .. }
+  expect open(each("mark", "link")) fails InUse {}
   file.save(open_at(8))
   expect saved_in("mark") == open_at(8)
 }
@@ -66,7 +66,7 @@ test "a file that's removed, or swapped for a copy, is saved again and kept" {
   if each(true, false) { io.remove("mark") } else { io.save("mark", io.read("mark")) }
   file.save(open_at(2))
   expect saved_in("mark") == open_at(2)
-  expect open("mark") fails io.Error { reason: :busy, .. }
+  expect open("mark") fails InUse {}
 }
 
 test "a bookmark that turns up later is never saved over" {
@@ -74,7 +74,7 @@ test "a bookmark that turns up later is never saved over" {
   var (file, _) = open("folder/mark")
   io.make_folders("folder")
   io.save("folder/mark", encode(open_at(7)))
-  expect file.save(open_at(2)) fails io.Error { reason: :exists, .. }
+  expect file.save(open_at(2)) fails Foreign { .. }
   expect open("folder/mark").1 == open_at(7)
 }
 
@@ -85,7 +85,7 @@ test "whichever step of a save fails, the next save works and lasts" {
   file.save(open_at(2)) catch _ {}
   Fs.failing_changes = []
   file.save(open_at(2))
-  expect open("mark") fails io.Error { reason: :busy, .. }
+  expect open("mark") fails InUse {}
   Disk.restart(each(0..4))
   expect saved_in("mark") == open_at(2)
 }
@@ -146,7 +146,7 @@ test "a save works just if the file is missing, or as last read or saved" (steps
         expect io.read("mark") == saved.last()
       }
       :save(number) => {
-        expect file.save(open_at(number)) fails io.Error { reason: :exists, .. }
+        expect file.save(open_at(number)) fails Foreign { .. }
         expect Fs.files.get("mark") == before
       }
       :save_on_failing_disk(number) => {

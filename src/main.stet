@@ -11,7 +11,7 @@ import extra/term_ui as ui
 import ./autosave { Outbox, Saves }
 import ./book { PageNumber }
 import ./bookmark { Bookmark }
-import ./bookmark_file { BookmarkFile }
+import ./bookmark_file { BookmarkFile, InUse }
 import ./encoding { Flaw }
 import ./game { Game }
 import ./view
@@ -75,11 +75,8 @@ pub fn main() -> u8 {
   (file, bookmark) = bookmark_file.open(path) catch e {
     reason: LogLine = match e {
       Flaw(flaw) => flaw.message
-      io.Error(error) => if error.reason is :busy {
-        "another game has it open"
-      } else {
-        "{error.reason}"
-      }
+      InUse(_) => "another game has it open"
+      io.Error(error) => "{error.reason}"
     }
 
     return io.report(1, "popup: can't use the bookmark {path.display()}: {reason}")
