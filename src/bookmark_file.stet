@@ -25,18 +25,27 @@ pub Foreign is Shown {
   fn text(self) -> LogLine { "{io.error(@path, :exists)}" }
 }
 
+// How far the game can rely on the disk to have its known bytes. A save goes from any of these to
+// `replacing`, and then on down the list.
+type Standing =
+  // A rename is putting these bytes in their place. If it fails, they may have arrived all the
+  // same, so both are the game's own until it finds these in the file, or starts another rename.
+  | replacing(List<u8>)
+  // They may read well, and still not outlast a power cut.
+  | unconfirmed
+  // They're on the disk while the file stays like this. A copy of it would need saving again.
+  | durable(io.Stat)
+
 pub type BookmarkFile {
   path: Path,
-  // The file that was last read or saved, which is kept open for its lock.
-  held: io.File? = none,
   // What this game last read from the file, or saved there.
   known: List<u8>? = none,
-  // What a save that failed was putting there, which may have arrived all the same.
-  tried: List<u8>? = none,
-  // The file as it was when it was known to be on the disk. After a failed save, or a copy, it may
-  // read well and still not be.
-  durable: io.Stat? = none,
+  standing: Standing = :unconfirmed,
+  // The last file that had the game's own bytes, which is kept open for its lock.
+  held: io.File? = none,
 }
+  // Until it has read or saved a file, the game holds none, and relies on nothing.
+  claim if @known is none { @held is none and @standing is not :durable(_) }
 
 fn lock(path: Path, handle: OpenFile) {
   match Disk.lock(handle, 0, 1, :shared) {
@@ -98,8 +107,8 @@ fn open_once(path: Path) -> (BookmarkFile, Bookmark)? {
   encoding.check_heading(file.read_exact(0, min(file.size(), encoding.heading.size)) else [])
   contents = file.read_all()
   bookmark = encoding.decode(contents)
-  durable = file.stat()
-  (BookmarkFile { path, held: file, known: contents, durable }, bookmark)
+  standing = Standing.durable(file.stat())
+  (BookmarkFile { path, known: contents, standing, held: file }, bookmark)
 }
 
 // A new book is saved at once, so that there's a file to lock. It can be played even if that fails.
@@ -113,24 +122,34 @@ fn create(path: Path) -> (BookmarkFile, Bookmark)? {
   (file, Bookmark.new())
 }
 
-fn has_contents(file: io.File, contents: List<u8>?) -> Bool {
-  contents is some(expected) and file.size() == expected.size and file.read_all() == expected
+fn has_contents(file: io.File, contents: [u8]) -> Bool {
+  file.size() == contents.size and file.read_all() == contents
 }
 
-// Makes sure that the file has this game's own bytes, and holds it. Returns none if it's missing.
-// Fails with Foreign if it has anything else, since saving over that would lose it.
-fn BookmarkFile.reclaim(edit self) -> io.Stat? {
+// Which of the game's own bytes a file has.
+type Version = known | replacement
+
+// Only reads the file. Fails with Foreign if it has any other bytes, since a save would lose them.
+fn BookmarkFile.version_in(self, file: io.File) -> Version {
+  if @standing is :replacing(contents) and has_contents(file, contents) { return :replacement }
+  if @known is some(contents) and has_contents(file, contents) { return :known }
+  fail Foreign { path: @path }
+}
+
+// Records that the rename has put its bytes in the file.
+fn BookmarkFile.settle_rename(edit self) {
+  if replace(edit @standing, :unconfirmed) is :replacing(contents) { @known = contents }
+}
+
+// Looks at what the path leads to now, and never changes it. Returns none if it's missing. Fails
+// unless it has this game's own bytes, and no other game has it. If so, this game now holds it.
+fn BookmarkFile.look(edit self) -> io.Stat? {
   found = try io.stat(@path)
 
   // Even the file that's held has to be read, since a lock doesn't stop others from writing to it.
   is_held = @held is some(held) and is_at(@path, held)
   file = if is_held { file_details.open_regular_file(@path) } else { hold(@path) }
-  if has_contents(file, @tried) {
-    @known = @tried.take()
-  } else if not has_contents(file, @known) {
-    fail Foreign { path: @path }
-  }
-
+  if @version_in(file) is :replacement { @settle_rename() }
   if not is_held { @held = file }
   found
 }
@@ -143,12 +162,12 @@ pub fn BookmarkFile.save(edit self, bookmark: Bookmark) {
   claim before Disk.publish(_, _, _) {
     Disk.sync_yielding returned :done
       and Disk.sync never called
-      and after Disk.sync_yielding(_, _) returned _ { BookmarkFile.reclaim returned _ }
+      and after Disk.sync_yielding(_, _) returned _ { BookmarkFile.look returned _ }
   }
 
   contents = encoding.encode(bookmark)
-  found = @reclaim()
-  if found is not none and found == @durable and @known == contents { return }
+  found = @look()
+  if found is some(stat) and @standing == :durable(stat) and @known == contents { return }
 
   path = copy @path
   target = file_details.resolve_link(path)
@@ -160,11 +179,11 @@ pub fn BookmarkFile.save(edit self, bookmark: Bookmark) {
       flush(path, draft.file)
 
       // Another file may have arrived during that flush, or even while this one is being read.
-      checked = @reclaim()
+      checked = @look()
       if folder.stat(name) is some(now) and now != checked { fail Foreign { path } }
-      (@tried, @durable) = (contents, none)
+      @standing = :replacing(contents)
       draft.commit_unsynced()
-      @known = @tried.take()
+      @settle_rename()
 
       // The draft's lock ends with this closure, so another takes over from it.
       file = io.open(path)
@@ -176,5 +195,5 @@ pub fn BookmarkFile.save(edit self, bookmark: Bookmark) {
   io.sync_parent(target)
 
   // The place isn't kept if the file was replaced or removed during that flush.
-  @durable = @reclaim() else fail io.error(path, :missing)
+  @standing = :durable(@look() else fail io.error(path, :missing))
 }
