@@ -3,7 +3,7 @@
 // A game holds a shared lock on the file for as long as it runs, and won't take one that another
 // has locked. A save puts a new file in the old one's place, so it locks that before giving it the
 // name. There's no lock file, which would need access to the whole folder.
-import file_changes { SaveOptions }
+import file_changes { PendingFile, SaveOptions }
 import file_details
 import io
 import system { Disk, OpenFile }
@@ -155,7 +155,7 @@ fn BookmarkFile.look(edit self) -> io.Stat? {
 }
 
 // Once this returns, the bookmark is on the disk. If it fails or is cut off, the file is still
-// whole.
+// whole. Fails with Foreign or an io.Error.
 pub fn BookmarkFile.save(edit self, bookmark: Bookmark) {
   // The file is only replaced once its successor is on the disk, and if it has been checked since
   // the last flush, which can take long.
@@ -166,34 +166,58 @@ pub fn BookmarkFile.save(edit self, bookmark: Bookmark) {
   }
 
   contents = encoding.encode(bookmark)
+
+  // The first look says whether there's a file to replace, and whether that needs doing.
   found = @look()
   if found is some(stat) and @standing == :durable(stat) and @known == contents { return }
 
-  path = copy @path
-  target = file_details.resolve_link(path)
+  target = file_details.resolve_link(@path)
   options = SaveOptions { overwrite: if found is none { :nothing } else { :writable } }
-  file_details.with_parent(target, (folder, name) => {
-    file_changes.with_uncommitted_file_in(folder, name, options, draft => {
-      lock(path, draft.file)
-      draft.file.write_at(0, contents) catch reason { fail io.error(path, reason) }
-      flush(path, draft.file)
+  file_details.with_parent(target, (folder, name) => @replace_file(folder, name, options, contents))
+  @make_durable(target)
+}
 
-      // Another file may have arrived during that flush, or even while this one is being read.
-      checked = @look()
-      if folder.stat(name) is some(now) and now != checked { fail Foreign { path } }
-      @standing = :replacing(contents)
-      draft.commit_unsynced()
-      @settle_rename()
-
-      // The draft's lock ends with this closure, so another takes over from it.
-      file = io.open(path)
-      lock(path, file.handle)
-      @held = file
-    })
+// Writes a draft beside the file, and renames it over that. If a step fails, the draft is dropped.
+fn BookmarkFile.replace_file(
+  edit self,
+  folder: io.Folder,
+  name: Str,
+  options: SaveOptions,
+  contents: [u8],
+) {
+  file_changes.with_uncommitted_file_in(folder, name, options, draft => {
+    @write_draft(draft, contents)
+    @take_last_look(folder, name)
+    @rename_into_place(draft, contents)
   })
+}
 
+fn BookmarkFile.write_draft(self, draft: PendingFile, contents: [u8]) {
+  lock(@path, draft.file)
+  draft.file.write_at(0, contents) catch reason { fail io.error(@path, reason) }
+  flush(@path, draft.file)
+}
+
+// Fails if another file has arrived during the draft's flush, or even while this one is being read.
+fn BookmarkFile.take_last_look(edit self, folder: io.Folder, name: Str) {
+  found = @look()
+  if folder.stat(name) is some(now) and now != found { fail Foreign { path: @path } }
+}
+
+// This is the only step that changes what the path leads to.
+fn BookmarkFile.rename_into_place(edit self, draft: PendingFile, contents: [u8]) {
+  @standing = :replacing(contents)
+  draft.commit_unsynced()
+  @settle_rename()
+
+  // The draft's lock is about to end, so another takes over from it.
+  file = io.open(@path)
+  lock(@path, file.handle)
+  @held = file
+}
+
+// Flushes the rename. The place isn't kept if the file was replaced or removed meanwhile.
+fn BookmarkFile.make_durable(edit self, target: Path) {
   io.sync_parent(target)
-
-  // The place isn't kept if the file was replaced or removed during that flush.
-  @standing = :durable(@look() else fail io.error(path, :missing))
+  @standing = :durable(@look() else fail io.error(@path, :missing))
 }
