@@ -1,7 +1,7 @@
 // Saves the bookmark in a task of its own, so that no key has to wait for the disk.
 import tasks
 import ./bookmark { Bookmark }
-import ./bookmark_file { BookmarkFile }
+import ./storage { Storage }
 
 const retry_interval = 500ms
 
@@ -10,15 +10,6 @@ pub const changes = tasks.Notify.new()
 
 // `failed` lasts until a save works, even while the next is under way.
 pub type Saving = done | under_way | failed
-
-// There's no file to save to.
-pub data NoHome {}
-
-pub NoHome is Shown {
-  fn text(self) -> LogLine {
-    "there's no home folder, so name a file with --bookmark FILE"
-  }
-}
 
 pub shared port Saves = Outbox { offer, has_new, start, finish, status }
 
@@ -56,12 +47,9 @@ pub fn Outbox.status(self) -> Saving {
 
 // Saves the latest bookmark, even after a signal. Only main's `time_to_stop` limits how long that
 // takes, whereas `as_cleanup` would give up after 5 s.
-pub fn save_latest(edit file: BookmarkFile?) {
+pub fn save_latest(edit store: Storage) {
   bookmark = Saves.start()
-  tasks.uncanceled(forever, () => {
-    edit opened = file else fail NoHome {}
-    opened.save(bookmark)
-  }) catch e {
+  tasks.uncanceled(forever, () => store.save(bookmark)) catch e {
     Saves.finish(false)
     fail e
   }
@@ -70,9 +58,9 @@ pub fn save_latest(edit file: BookmarkFile?) {
 }
 
 // Saves whatever is offered, until it's canceled. Offers that come during a save are saved as one.
-pub fn keep_saving(edit file: BookmarkFile?) {
+pub fn keep_saving(edit store: Storage) {
   while not tasks.is_canceled() {
-    save_latest(edit file) catch _ {}  // The page shows that it isn't saved.
+    save_latest(edit store) catch _ {}  // The page shows that it isn't saved.
     limit = if Saves.status() is :failed { retry_interval } else { forever }
     _ = changes.wait_until(limit, () => Saves.has_new())
   }

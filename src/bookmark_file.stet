@@ -21,10 +21,6 @@ pub data InUse {}
 // The file has bytes that aren't this game's own, so a save leaves it alone.
 pub data Foreign { path: Path }
 
-pub Foreign is Shown {
-  fn text(self) -> LogLine { "{io.error(@path, :exists)}" }
-}
-
 // How far the game can rely on the disk to have its known bytes. A save goes from any of these to
 // `replacing`, and then on down the list.
 type Standing =

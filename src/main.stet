@@ -4,16 +4,13 @@
 import cli
 import io
 import screen_io { ScreenIo }
-import settings
 import tasks
 import terminal
 import extra/term_ui as ui
 import ./autosave { Outbox, Saves }
 import ./book { PageNumber }
-import ./bookmark { Bookmark }
-import ./bookmark_file { BookmarkFile, InUse }
-import ./encoding { Flaw }
 import ./game { Game }
+import ./storage { Storage }
 import ./view
 
 // Helps a bookworm through a damaged pop-up book.
@@ -45,15 +42,15 @@ fn run_view(take game: Game) -> ui.Ending {
 }
 
 // Takes over the terminal, runs the game and saves it, and then puts the terminal back.
-fn run_on_screen(game: Game, edit file: BookmarkFile?) -> ui.Ending {
+fn run_on_screen(game: Game, edit store: Storage) -> ui.Ending {
   (ending, received) = terminal.full_screen(time_to_stop, screen => {
     with Saves = Outbox.new(game.bookmark) {
       (_, ended) = tasks.race(
-        () => autosave.keep_saving(edit file),
+        () => autosave.keep_saving(edit store),
         () => with ScreenIo = screen.io() { run_view(game) },
       )
 
-      autosave.save_latest(edit file) catch e { Log.line("popup: not saved: {e}") }
+      autosave.save_latest(edit store) catch e { Log.line("popup: {e.words}") }
       ended
     }
   })
@@ -63,32 +60,15 @@ fn run_on_screen(game: Game, edit file: BookmarkFile?) -> ui.Ending {
   ending
 }
 
-// Returns none if there's no home folder, and no other file was named.
-fn bookmark_path(options: Options) -> Path? {
-  if options.bookmark is some(file) { return file.path() }
-  settings.path("HOME/.popup-bookmark") catch _ { none }
-}
-
 pub fn main() -> u8 {
   options = cli.read<Options>("popup") catch e { return cli.report(e) }
-  path = bookmark_path(options) else return play(options, none, Bookmark.new())
-  (file, bookmark) = bookmark_file.open(path) catch e {
-    reason: LogLine = match e {
-      Flaw(flaw) => flaw.message
-      InUse(_) => "another game has it open"
-      io.Error(error) => "{error.reason}"
-    }
-
-    return io.report(1, "popup: can't use the bookmark {path.display()}: {reason}")
+  var (store, bookmark) = storage.open(options.bookmark?.path()) catch e {
+    return io.report(1, "popup: {e.words}")
   }
 
-  play(options, file, bookmark)
-}
-
-fn play(options: Options, take file: BookmarkFile?, take bookmark: Bookmark) -> u8 {
   var game = Game.at_cover(bookmark)
   if options.page is some(number) { game.turn_to(number) }
-  ending = run_on_screen(game, edit file) catch e {
+  ending = run_on_screen(game, edit store) catch e {
     return io.report(1, "popup: can't use the terminal: {e}")
   }
 
