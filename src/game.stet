@@ -22,6 +22,9 @@ pub type News =
 
 pub type Stage = cover | reading | help | ending
 
+// What the player sees, and what takes the keys.
+pub type Screen = question | contents(chosen: PageNumber) | page | help | cover | ending
+
 pub type Game {
   pub readonly stage: Stage = :reading,
   // While the contents is up, in front of the stage, this is the page that's chosen in it.
@@ -48,6 +51,17 @@ pub fn Game.page_number(self) -> PageNumber { @bookmark.page_number }
 pub fn Game.trail(self) -> read Trail { @bookmark.current().trail }
 pub fn Game.board(self) -> read Board { @trail().board }
 pub fn Game.is_on_last_page(self) -> Bool { @page_number() == book.pages.size }
+
+pub fn Game.screen_in_front(self) -> Screen {
+  if @is_asking_to_quit { return :question }
+  if @chosen is some(chosen) { return :contents(chosen) }
+  match @stage {
+    :cover => :cover
+    :reading => :page
+    :help => :help
+    :ending => :ending
+  }
+}
 
 // Returns the board that Board.act gives for this action, and what it reports. Claims use this,
 // since they can't call a function that edits.

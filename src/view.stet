@@ -36,7 +36,7 @@ pub fn show(edit game: Game, saving: Saving) -> Bool {
   // The timer's only job is to make the view run again.
   if game.stage is :ending { _ = ui.every("wings", wing_beat) }
   time = ui.elapsed()
-  ui.canvas((edit frame) => draw_centered(edit frame, game, saving, time))
+  ui.canvas((edit frame) => draw_screen_in_front(edit frame, game, saving, time))
   took_key
 }
 
@@ -112,27 +112,15 @@ fn handle_key(edit game: Game, key: Key, mods: Mods) -> Bool {
         and if before.best is some(best) { before.trail.moves < best })
   }
 
-  if game.is_asking_to_quit { return handle_answer(edit game, key, mods) }
-  if mods is not :plain | :shift { return false }
-  if key is :char('q') {
-    quits_at_once = game.stage is :cover | :ending and game.chosen is none
-    if quits_at_once { ui.quit() } else { game.ask_to_quit() }
-    return true
+  match game.screen_in_front() {
+    :question => handle_answer(edit game, key, mods)
+    _ if mods is not :plain | :shift => false
+    :contents(chosen) => handle_contents_key(edit game, chosen, key)
+    :page => handle_page_key(edit game, key, mods)
+    :help => handle_help_key(edit game, key)
+    :cover => handle_cover_key(edit game, key)
+    :ending => handle_ending_key(edit game, key)
   }
-
-  if game.chosen is some(chosen) { return handle_contents_key(edit game, chosen, key) }
-  if key is :char('c') and game.stage is not :help {
-    game.open_contents()
-    return true
-  }
-
-  match game.stage {
-    :reading => return handle_page_key(edit game, key, mods)
-    :cover | :help => game.open_page()
-    :ending => if key is :char('r') { game = Game.at_cover(game.bookmark) }
-  }
-
-  true
 }
 
 // Takes every key but Ctrl-C, so that the one which closes the question does nothing else.
@@ -156,6 +144,7 @@ fn handle_contents_key(edit game: Game, chosen: PageNumber, key: Key) -> Bool {
   match key {
     :char(' ') | :enter => game.turn_to(chosen)
     :char('c') => game.close_contents()
+    :char('q') => game.ask_to_quit()
     else => return false
   }
 
@@ -176,31 +165,67 @@ fn handle_page_key(edit game: Game, key: Key, mods: Mods) -> Bool {
     :char('b') => game.act(:hurry)
     :char('h') => game.ask_for_hint()
     :char('?') => game.open_help()
+    :char('c') => game.open_contents()
+    :char('q') => game.ask_to_quit()
     else => return false
   }
 
   true
 }
 
-fn draw_centered(edit frame: Frame, game: Game, saving: Saving, time: Duration) {
-  if game.is_asking_to_quit {
-    return question.draw_question(edit frame, game.page_number(), saving)
+fn handle_help_key(edit game: Game, key: Key) -> Bool {
+  if key is :char('q') { game.ask_to_quit() } else { game.open_page() }
+  true
+}
+
+fn handle_cover_key(edit game: Game, key: Key) -> Bool {
+  match key {
+    :char('c') => game.open_contents()
+    :char('q') => ui.quit()
+    else => game.open_page()
   }
 
+  true
+}
+
+fn handle_ending_key(edit game: Game, key: Key) -> Bool {
+  match key {
+    :char('r') => game = Game.at_cover(game.bookmark)
+    :char('c') => game.open_contents()
+    :char('q') => ui.quit()
+    else => {}
+  }
+
+  true
+}
+
+fn draw_screen_in_front(edit frame: Frame, game: Game, saving: Saving, time: Duration) {
+  number = game.page_number()
+  match game.screen_in_front() {
+    :question => question.draw_question(edit frame, number, saving)
+    :contents(chosen) => centered(
+      edit frame,
+      (edit inner) => contents.draw_contents(edit inner, game.bookmark, chosen),
+    )
+    :page => centered(edit frame, (edit inner) => spread.draw_page(edit inner, game, saving))
+    :help => centered(edit frame, (edit inner) => legend.draw_help(edit inner))
+    :cover => centered(edit frame, (edit inner) => crane.draw_cover(edit inner, number))
+    :ending => centered(
+      edit frame,
+      (edit inner) => crane.draw_ending(edit inner, time.ms() / wing_beat.ms()),
+    )
+  }
+}
+
+// Draws the book in the middle of the window, or a notice if there's no room for it.
+fn centered(edit frame: Frame, draw: fn(edit Frame)) {
   if frame.columns < screen_columns or frame.rows < screen_rows {
     text = "The book needs {screen_columns} columns and {screen_rows} rows. Enlarge the window, or press q to quit."
     put_wrapped(edit frame, 0, 0, frame.columns, text, Style {})
     return
   }
 
-  var screen = Frame.new((screen_columns, screen_rows))
-  match game.stage {
-    _ if game.chosen is some(chosen) => contents.draw_contents(edit screen, game.bookmark, chosen)
-    :reading => spread.draw_page(edit screen, game, saving)
-    :help => legend.draw_help(edit screen)
-    :cover => crane.draw_cover(edit screen, game.page_number())
-    :ending => crane.draw_ending(edit screen, time.ms() / wing_beat.ms())
-  }
-
-  frame.put_frame((frame.columns - screen_columns) / 2, (frame.rows - screen_rows) / 2, screen)
+  var inner = Frame.new((screen_columns, screen_rows))
+  draw(edit inner)
+  frame.put_frame((frame.columns - screen_columns) / 2, (frame.rows - screen_rows) / 2, inner)
 }
