@@ -216,6 +216,16 @@ pub fn Board.act(edit self, action: Action) -> Deed {
   }
 }
 
+// What Board.act reports.
+pub type Outcome = did(Deed) | refused(Refusal)
+
+// Returns the board that Board.act leaves, and what it reports. Claims and tests use this, since a
+// claim can't call a function that edits.
+pub fn attempt(take board: Board, action: Action) -> (Board, Outcome) {
+  outcome: Outcome = :did(board.act(action)) catch refusal { :refused(refusal) }
+  (board, outcome)
+}
+
 fn Board.walk(edit self, direction: Direction) -> Deed {
   target = @pose.worm.toward(direction)
   if not can_stand(@page, @pose.offsets, target) { fail Refusal.no_way(target) }

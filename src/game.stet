@@ -1,5 +1,5 @@
 // A reading of the book: which page is open, and what last happened on it.
-import ./board { Action, Board, Deed, Refusal }
+import ./board { Action, Board, Deed, Outcome, Refusal, attempt }
 import ./book { PageNumber }
 import ./bookmark { Bookmark }
 import ./linkage { Step }
@@ -63,11 +63,11 @@ pub fn Game.screen_in_front(self) -> Screen {
   }
 }
 
-// Returns the board that Board.act gives for this action, and what it reports. Claims use this,
-// since they can't call a function that edits.
-fn tried(take board: Board, action: Action) -> (Board, News) {
-  news: News = :did(board.act(action)) catch refusal { :refused(refusal) }
-  (board, news)
+// Returns the news that tells of this outcome. It's for claims and tests, which check Game.act by
+// it.
+pub table news_of(outcome: Outcome) -> News {
+  :did(deed)        => :did(deed)
+  :refused(refusal) => :refused(refusal)
 }
 
 // Whether this game has the same position as `before`, undo would go back through the same ones,
@@ -78,13 +78,13 @@ spec fn Game.stands_as(self, before: Game) -> Bool {
 
 // Whether this game is what comes of taking the action in `before`.
 spec fn Game.comes_from(self, before: Game, action: Action) -> Bool {
-  (board, report) = tried(before.board(), action)
+  (board, outcome) = attempt(before.board(), action)
 
   // The player is told what the rules reported. Only a plain step or a crawl goes without saying.
-  is_told = if report is :did(:walked | :crawled) {
+  is_told = if outcome is :did(:walked | :crawled) {
     @news is :story | :hint(_)
   } else {
-    identical(@news, report)
+    identical(@news, news_of(outcome))
   }
 
   // A refusal changes nothing on the page, and anything else can be undone.

@@ -17,22 +17,22 @@ pub fn showing(take board: Board) -> Game {
 // Returns the board before, and the game after, each push or pull that slides or jams on this page.
 // Those that differ only in where the glue is count as one.
 pub fn every_tug(page: Page) -> List<(Board, Game)> {
-  var outcomes = List<(Board, Game)>(), seen = Set<(List<Offset>, Spot, News)>()
+  var tugs = List<(Board, Game)>(), seen = Set<(List<Offset>, Spot, Outcome)>()
   for board in reachable(page) {
     for action in all_actions {
-      (_, news) = tried(board, action)
-      if news is not :did(:slid(_, _)) | :refused(:jammed(_, _)) { continue }
-      key = (board.pose.offsets, board.pose.worm, news)
+      (_, outcome) = attempt(board, action)
+      if outcome is not :did(:slid(_, _)) | :refused(:jammed(_, _)) { continue }
+      key = (board.pose.offsets, board.pose.worm, outcome)
       if seen.has(key) { continue }
       seen.add(key)
 
       var game = showing(board)
       game.act(action)
-      outcomes.push((board, game))
+      tugs.push((board, game))
     }
   }
 
-  outcomes
+  tugs
 }
 
 // On the last page, this cell of the back has a loose flap, and no tab beside it.

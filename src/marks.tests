@@ -1,13 +1,13 @@
-import ./board { Action, Refusal }
+import ./board { Action, Refusal, attempt }
 import ./book
-import ./game { every_tug }
+import ./game { every_tug, news_of }
 import ./playing { played }
 import /test/routes { to_tab }
 
 // Returns the marks after this action on this board.
-fn marks_after(take board: Board, action: Action) -> List<Mark> {
-  news: News = :did(board.act(action)) catch refusal { :refused(refusal) }
-  marks_for(board, news)
+fn marks_after(board: Board, action: Action) -> List<Mark> {
+  (after, outcome) = attempt(board, action)
+  marks_for(after, news_of(outcome))
 }
 
 fn mark(side: Side, x: Int, y: Int, kind: MarkKind) -> Mark {

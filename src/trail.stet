@@ -1,6 +1,6 @@
 // A position on a page, with the way that led to it. A Trail can only be made by playing, and the
 // claim on it says so.
-import ./board { Action, Board, Deed, Refusal }
+import ./board { Action, Board, Deed, Refusal, attempt }
 import ./page { Page }
 
 // Something that can be undone.
@@ -19,16 +19,10 @@ pub type Trail {
     none => @board.is_as_found() and @moves == 0
     some((:restart, before)) =>
       @board.page == before.board.page and @board.is_as_found() and @moves == 0
-    some((:act(action), before)) => identical(board_after(before.board, action), @board)
+    some((:act(action), before)) => attempt(before.board, action) is (board, :did(_))
+      and identical(board, @board)
       and @moves == before.moves + if action is :hurry { 25 } else { 1 }
   }
-
-// Returns the board that Board.act gives for this action, or none if it's refused. Claims use this,
-// since they can't call a function that edits.
-fn board_after(take board: Board, action: Action) -> Board? {
-  _ = board.act(action) catch _ { return none }
-  board
-}
 
 pub fn Trail.new(take page: Page) -> Trail {
   claim result.board.page == old page and not result.can_undo()
