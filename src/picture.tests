@@ -1,9 +1,9 @@
 import colors { ColorSupport }
 import extra/tui { Frame }
 import ./book
+import ./dots { Dot, read_dots }
 import ./game
-import ./page { Offset, Page }
-import ./playing { played, reachable }
+import ./playing { played, reachable_by }
 import /test/routes { to_tab }
 
 // Returns the two rows of one cell, with a slash between them.
@@ -53,23 +53,11 @@ fn find_letter(board: Board, side: Side, letter: Str) -> (Int, Int)? {
   none
 }
 
-// Returns a position for each way that the pieces can lie on this page.
-fn every_placing(page: Page) -> List<Board> {
-  var boards = List<Board>(), seen = Set<List<Offset>>()
-  for board in reachable(page) {
-    if seen.has(board.pose.offsets) { continue }
-    seen.add(board.pose.offsets)
-    boards.push(board)
-  }
-
-  boards
-}
-
 test "scenery and its strip are always drawn the same distance apart" {
   set_time_limit(120s)
   page = book.pages[each(0..book.pages.size)]
   var distances = Map<Text, (Int, Int)>()
-  for board in every_placing(page) {
+  for board in reachable_by(page, pose => pose.offsets) {
     for piece in page.pieces {
       // The worm may hide a letter, and a tab has none.
       letter = piece.color.name[..1].upper_ascii()
@@ -93,52 +81,46 @@ test "an arrow points its own way, and a tab shows the ways that it slides" {
   expect glyphs_at(played(4, ""), :front, 10, 7) == "┌─┐/◄─►"
 }
 
-// One character on the screen. Its colors are the codes that a terminal is sent for them.
-data Look { glyph: Char, ink: Text, paper: Text }
-
-// Returns how a sheet looks on a terminal with these colors, row by row.
-fn looks(sheet: Sheet, palette: ColorSupport) -> List<Look> {
+// Returns the sheet row by row.
+fn read_sheet(sheet: Sheet) -> List<List<Dot>> {
   var frame = Frame.new((side_columns, side_rows))
   sheet.put_on(edit frame, 0, 0)
-  frame.runs().flat_map(runs => runs.flat_map(run => {
-    (ink, paper) = (code_of(run.style.color, palette), code_of(run.style.background, palette))
-    run.text.char_list().map(glyph => Look { glyph, ink, paper })
-  }))
+  read_dots(frame)
 }
 
+// Returns what a terminal with this palette is sent for the color.
 fn code_of(color: tui.Color, palette: ColorSupport) -> Text {
   tui.format_runs([tui.Run { text: "x", style: tui.Style { color } }], palette)
 }
 
 test "with 16 colors, the top of a yellow tower and its slot show on paper" {
   (page_number, x, y, glyph) = each((7, 8, 1, '▀'), (3, 8, 4, '╎'), (3, 8, 5, '╎'))
-  side = looks(draw_side(game.showing(played(page_number, "")), :front), :ansi16)
-  look = side[(y * cell_rows + 1) * side_columns + x * cell_columns + 1]
-  expect look.glyph == glyph and look.ink != look.paper
+  side = read_sheet(draw_side(game.showing(played(page_number, "")), :front))
+  dot = side[y * cell_rows + 1][x * cell_columns + 1]
+  expect dot.glyph == glyph and code_of(dot.ink, :ansi16) != code_of(dot.paper, :ansi16)
 }
 
-// Whether this has any color other than the one that fills most of `ground`.
-fn Look.shows_against(self, ground: Look) -> Bool {
+// Whether, in this palette, this has any color other than the one that fills most of `ground`.
+fn Dot.shows_against(self, ground: Dot, palette: ColorSupport) -> Bool {
   is_hole = ground.glyph is '▟' | '█' | '▙' | '▜' | '▛'
-  under = if is_hole { ground.ink } else { ground.paper }
-  (@glyph != ' ' and @ink != under) or (@glyph != '█' and @paper != under)
+  under = code_of(if is_hole { ground.ink } else { ground.paper }, palette)
+  (@glyph != ' ' and code_of(@ink, palette) != under)
+    or (@glyph != '█' and code_of(@paper, palette) != under)
 }
 
 test "with few colors, every bit of a piece or a slot shows against the ground" {
   set_time_limit(120s)
-  boards = every_placing(book.pages[each(0..book.pages.size)])
+  boards = reachable_by(book.pages[each(0..book.pages.size)], pose => pose.offsets)
   palettes: [ColorSupport] = [:ansi16, :ansi256]
   for side in Side.all {
     var bare = Painter { side, sheet: Sheet.new(side_columns, side_rows) }
     bare.draw_terrain(boards[0])
-    ground_in_full = looks(bare.sheet, :true_color)
+    ground = read_sheet(bare.sheet)
     for board in boards {
-      sheet = draw_side(game.showing(board), side)
-      in_full = looks(sheet, :true_color)
-      for palette in palettes {
-        ground = looks(bare.sheet, palette)
-        for at, look in looks(sheet, palette) {
-          expect in_full[at] == ground_in_full[at] or look.shows_against(ground[at])
+      for row, dots in read_sheet(draw_side(game.showing(board), side)) {
+        for column, dot in dots {
+          under = ground[row][column]
+          expect dot == under or palettes.all(palette => dot.shows_against(under, palette))
         }
       }
     }

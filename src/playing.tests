@@ -50,3 +50,17 @@ pub fn reachable(page: Page) -> List<Board> {
 
   boards
 }
+
+// Returns one position that a player can reach on this page for each different `aspect` of its
+// pose.
+pub fn reachable_by<K: Key + Copy>(page: Page, aspect: fn(Pose) -> K) -> List<Board> {
+  var boards = List<Board>(), seen = Set<K>()
+  for board in reachable(page) {
+    key = aspect(board.pose)
+    if seen.has(key) { continue }
+    seen.add(key)
+    boards.push(board)
+  }
+
+  boards
+}

@@ -1,28 +1,23 @@
 // These tests read the whole screen, and compare it with a plain account of where things belong.
 // That uses none of the drawing code, and not even Piece.spot_of.
-import ./board { Board }
 import ./book { PageNumber }
+import ./dots { Dot, read_dots }
 import ./game { every_tug, new_at, showing }
 import ./linkage { Step }
 import ./marks { marks_for }
 import ./page { Color, Fixing, Offset, Spot }
-import ./playing { reachable }
+import ./playing { reachable_by }
 import ./solver { solve }
 import ./sprites
 
 // A column and a row of the screen.
 type Place = (Int, Int)
 
-data Dot { glyph: Char, ink: tui.Color, paper: tui.Color }
-
 // Returns the screen row by row.
 fn read_screen(game: Game) -> List<List<Dot>> {
   var frame = Frame.new((80, 24))
   draw_page(edit frame, game, :done)
-  frame.runs().map(runs => runs.flat_map(run => {
-    run.text.char_list()
-      .map(glyph => Dot { glyph, ink: run.style.color, paper: run.style.background })
-  }))
+  read_dots(frame)
 }
 
 // Returns the color of the piece that a player would see in this dot.
@@ -218,22 +213,10 @@ test "both sides show the ground as it is, and each hole in the same place" {
   }
 }
 
-// Returns a position for each way that the pieces and the glue can lie on this page.
-fn every_arrangement(page_number: PageNumber) -> List<Board> {
-  var boards = List<Board>(), seen = Set<(List<Offset>, List<Fixing>)>()
-  for board in reachable(book.pages[page_number - 1]) {
-    if seen.has((board.pose.offsets, board.pose.fixings)) { continue }
-    seen.add((board.pose.offsets, board.pose.fixings))
-    boards.push(board)
-  }
-
-  boards
-}
-
 test "without color, no cell that bears the worm looks like one that doesn't" {
   set_time_limit(120s)
   var bears_by_look = Map<List<Char>, Bool>()
-  for board in every_arrangement(each(1..=book.pages.size)) {
+  for board in reachable_by(book.pages[each(0..book.pages.size)], pose => pose.arrangement()) {
     screen = read_screen(showing(board))
     for side in Side.all {
       for y in 0..9 {
