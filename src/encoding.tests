@@ -8,7 +8,8 @@ type Choice = act(Action) | undo | restart | finish | turn_to(PageNumber)
 // Finishing searches the page, so a long list is slow.
 type Choices = List<Choice> where it.size <= 40
 
-fn played(choices: [Choice]) -> Bookmark {
+// Returns a new bookmark after these choices, passing over any that are refused.
+fn bookmark_after(choices: [Choice]) -> Bookmark {
   var mark = Bookmark.new()
   for choice in choices {
     match choice {
@@ -32,12 +33,12 @@ fn played(choices: [Choice]) -> Bookmark {
 
 test "whatever has been played reads back just the same" (choices: Choices) {
   set_time_limit(120s)
-  mark = played(choices)
+  mark = bookmark_after(choices)
   expect decode(encode(mark)) == mark
 }
 
 fn sample() -> List<u8> {
-  encode(played([:finish, :act(:walk(:up)), :restart, :turn_to(5), :act(:walk(:down))]))
+  encode(bookmark_after([:finish, :act(:walk(:up)), :restart, :turn_to(5), :act(:walk(:down))]))
 }
 
 test "a file that's empty, or is something else, is refused" {
@@ -118,7 +119,7 @@ fn acts(letters: Str) -> List<Choice> {
 
 test "a file from before there was a b opens with everything that it had" {
   expect decode(old_file())
-    == played([Choice.finish, :turn_to(5)] + acts("wwddoddg") + [Choice.restart])
+    == bookmark_after([Choice.finish, :turn_to(5)] + acts("wwddoddg") + [Choice.restart])
   expect decode(codec.from_hex(old_hex_with_pull) else panic("it isn't hex"))
-    == played(acts("ddwwwdssWa"))
+    == bookmark_after(acts("ddwwwdssWa"))
 }

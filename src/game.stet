@@ -71,8 +71,9 @@ pub table news_of(outcome: Outcome) -> News {
 }
 
 // Whether this game has the same position as `before`, undo would go back through the same ones,
-// and no best or other page differs.
-spec fn Game.stands_as(self, before: Game) -> Bool {
+// and no best or other page differs. The screen, its news and the way that the worm faces may
+// differ.
+spec fn Game.has_same_progress_as(self, before: Game) -> Bool {
   @bookmark.is_played_on_from(before.bookmark) and identical(@trail(), before.trail())
 }
 
@@ -89,7 +90,7 @@ spec fn Game.comes_from(self, before: Game, action: Action) -> Bool {
 
   // A refusal changes nothing on the page, and anything else can be undone.
   can_go_back = if @news is :refused(_) {
-    @stands_as(before)
+    @has_same_progress_as(before)
   } else {
     @trail().follows(before.trail(), :act(action))
   }
@@ -130,19 +131,20 @@ pub fn Game.restart(edit self) {
 }
 
 pub fn Game.advance_slide(edit self) {
-  claim @stands_as(old self)
+  claim @has_same_progress_as(old self)
 
   if @lag > 0 { @lag -= 1 }
 }
 
 pub fn Game.open_help(edit self) {
-  claim @stands_as(old self)
+  claim @has_same_progress_as(old self)
 
   @stage = :help
 }
 
-pub fn Game.open_page(edit self) {
-  claim @stands_as(old self)
+// Shows the current page, with whatever news it had.
+pub fn Game.leave_cover_or_help(edit self) {
+  claim @has_same_progress_as(old self)
 
   @stage = :reading
 }
@@ -157,7 +159,7 @@ pub fn Game.turn_to(edit self, page_number: PageNumber) {
 }
 
 // Whether this game is `before` in all but the contents.
-pub spec fn Game.has_only_browsed_from(self, before: Game) -> Bool {
+pub spec fn Game.is_same_but_for_contents(self, before: Game) -> Bool {
   identical(self, Game { ..before, chosen: @chosen })
 }
 
@@ -170,7 +172,7 @@ pub fn Game.choose(edit self, step: Step) {
 }
 
 // Whether this game is `before` in all but the question: the same stage, position, news and past.
-pub spec fn Game.is_as_left(self, before: Game) -> Bool {
+pub spec fn Game.is_same_but_for_question(self, before: Game) -> Bool {
   identical(self, Game { ..before, is_asking_to_quit: @is_asking_to_quit })
 }
 
@@ -178,7 +180,7 @@ pub fn Game.ask_to_quit(edit self) { @is_asking_to_quit = true }
 pub fn Game.stay(edit self) { @is_asking_to_quit = false }
 
 pub fn Game.ask_for_hint(edit self) {
-  claim @stands_as(old self)
+  claim @has_same_progress_as(old self)
 
   @news = :hint(solver.hint(@board()))
 }
@@ -210,7 +212,7 @@ pub fn Game.do_nearest_action(edit self) {
     if nearest_action((old self).board()) is some(action) {
       @comes_from(old self, action)
     } else {
-      @stands_as(old self)
+      @has_same_progress_as(old self)
     }
   }
 

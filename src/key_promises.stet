@@ -43,14 +43,14 @@ spec fn asking_changes_nothing_else(
   took_key: Bool,
 ) -> Bool {
   if before.is_asking_to_quit or is_letter(key, mods, 'q') {
-    after.is_as_left(before) and took_key == not is_ctrl_c(key, mods)
+    after.is_same_but_for_question(before) and took_key == not is_ctrl_c(key, mods)
   }
 }
 
 // Apart from in the help, c opens the contents at the current page, or goes back from it.
 spec fn c_only_opens_or_closes_contents(before: Game, after: Game, key: Key, mods: Mods) -> Bool {
   if is_letter(key, mods, 'c') and not before.is_asking_to_quit and before.stage is not :help {
-    after.has_only_browsed_from(before)
+    after.is_same_but_for_contents(before)
       and after.chosen == if before.chosen is none { before.page_number() } else { none }
   }
 }
@@ -63,7 +63,7 @@ spec fn browsing_changes_no_page(before: Game, after: Game, key: Key, mods: Mods
     if key is :char(' ') | :enter and mods is :plain | :shift {
       after.page_number() == chosen and identical(after.bookmark.pages, before.bookmark.pages)
     } else {
-      after.has_only_browsed_from(before)
+      after.is_same_but_for_contents(before)
     }
   }
 }

@@ -89,7 +89,7 @@ fn handle_page_key(edit game: Game, key: Key, mods: Mods) -> Bool {
 }
 
 fn handle_help_key(edit game: Game, key: Key) -> Bool {
-  if key is :char('q') { game.ask_to_quit() } else { game.open_page() }
+  if key is :char('q') { game.ask_to_quit() } else { game.leave_cover_or_help() }
   true
 }
 
@@ -97,7 +97,7 @@ fn handle_cover_key(edit game: Game, key: Key) -> Bool {
   match key {
     :char('c') => game.open_contents()
     :char('q') => ui.quit()
-    else => game.open_page()
+    else => game.leave_cover_or_help()
   }
 
   true

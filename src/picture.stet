@@ -78,7 +78,7 @@ fn Painter.draw_marks(edit self, marks: [Mark]) {
 }
 
 // Draws what follows as far behind this piece's place as it is in a slide that's being shown.
-fn Painter.trail(edit self, game: Game, piece: Size) {
+fn Painter.shift_for_slide(edit self, game: Game, piece: Size) {
   thirds = if game.news is :did(:slid(_, steps)) { -Int(steps[piece]) * game.lag } else { 0 }
   @shift = match game.board().page.pieces[piece].axis {
     :horizontal => (thirds * cell_columns / 3, 0)
@@ -92,19 +92,24 @@ pub fn draw_side(game: Game, side: Side) -> Sheet {
   painter.draw_terrain(board)
   for piece in board.page.pieces { painter.draw_slot(board, piece) }
   for index in 0..board.page.pieces.size {
-    painter.trail(game, index)
+    painter.shift_for_slide(game, index)
     painter.draw_piece(board, index)
   }
 
   for index, joint in board.page.joints {
-    if joint.link.reverses { painter.shift = (0, 0) } else { painter.trail(game, joint.link.first) }
+    if joint.link.reverses {
+      painter.shift = (0, 0)
+    } else {
+      painter.shift_for_slide(game, joint.link.first)
+    }
+
     sprite = sprites.joint(joint.link.reverses, board.pose.fixings[index])
     painter.stamp(board.joint_spot(index), sprite)
   }
 
   painter.shift = (0, 0)
   if game.news is :did(:slid(driver, _)) and game.lag > 0 {
-    painter.trail(game, driver)
+    painter.shift_for_slide(game, driver)
   } else {
     painter.draw_marks(marks_for(board, game.news))
   }

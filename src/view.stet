@@ -9,7 +9,7 @@ import ./keys { handle_key }
 import ./layout { put_wrapped, screen_columns, screen_rows }
 import ./legend
 import ./question
-import ./spread
+import ./page_screen
 
 const slide_beat = 45ms
 const wing_beat = 120ms
@@ -46,7 +46,7 @@ fn draw_screen_in_front(edit frame: Frame, game: Game, saving: Saving, time: Dur
       edit frame,
       (edit inner) => contents.draw_contents(edit inner, game.bookmark, chosen),
     )
-    :page => centered(edit frame, (edit inner) => spread.draw_page(edit inner, game, saving))
+    :page => centered(edit frame, (edit inner) => page_screen.draw_page(edit inner, game, saving))
     :help => centered(edit frame, (edit inner) => legend.draw_help(edit inner))
     :cover => centered(edit frame, (edit inner) => crane.draw_cover(edit inner, number))
     :ending => centered(

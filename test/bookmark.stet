@@ -1,4 +1,6 @@
-// Tries the built program's bookmark on a real disk, with 20,000 moves to undo.
+// Tries the built program's bookmark on a real disk. It times starting and undoing with 20,000
+// moves and then 10,000 hurries to undo. It also checks that a second game is kept out, and that a
+// closed terminal, SIGTERM and a kill lose nothing.
 import exec
 import tasks
 import ./player { Player }
@@ -11,6 +13,7 @@ fn timed<E>(what: Str, limit: Duration, work: fn() fails E) {
   if taken > limit { panic("{what} took {taken}") }
 }
 
+// Starts a game, which has to open quickly at this count.
 fn resumed(moves: Int) -> Player {
   var game = Player.new()
   timed("starting", 1s, () => game.press(" ", "Moves {moves} "))
@@ -18,8 +21,9 @@ fn resumed(moves: Int) -> Player {
 }
 
 // Page 6 has the most dead ends to look through, for each hurry and again as the game starts.
-fn hurry_often() {
-  var game = resumed(19_978)
+// `first_page_moves` is the count that the bookmark was left at, on page 1.
+fn hurry_often(first_page_moves: Int) {
+  var game = resumed(first_page_moves)
   game.press("csssss ", "Page 6 of 8")
   for round in 1..=100 { game.press("db".repeat(100), "Moves {2600 * round} ") }
   game.end("qy", 0)
@@ -65,5 +69,5 @@ fn main() {
   _ = tasks.sleep(1s)
   _ = exec.stop(game.child, :kill, 10s)
   resumed(19_978).end("\x03", 130)
-  hurry_often()
+  hurry_often(19_978)
 }
