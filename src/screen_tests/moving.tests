@@ -3,7 +3,9 @@ import ../book { PageNumber }
 import ../game { new_at }
 import ../marks { marks_for }
 import ../page { Direction }
-import ./window { down_arrow, game_after, moves_after, screen_after, words_after, worm_body }
+import ./window {
+  down_arrow, game_after, moves_after, screen_after, unwrapped, words_after, worm_body,
+}
 import /test/routes { to_tab }
 
 test "each arrow and letter walks its own way, and pulls with Shift" {
@@ -81,6 +83,13 @@ test "a key that the game doesn't use changes nothing" {
 test "a push says how each piece moved" {
   expect screen_after(1, to_tab + each("s", down_arrow))
     .contains("The red tab slides down, the blue bridge up.")
+}
+
+test "the first push goes as README.md shows" {
+  rows = screen_after(1, "ddwwwds").lines().map(line => unwrapped(line))
+  expect rows[0].contains("Moves 7 ")
+  expect rows[20..23]
+    == ["The red tab slides down, the blue bridge up.", "", "Space: pull the tab up"]
 }
 
 test "a refusal says why" {
